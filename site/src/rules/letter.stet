@@ -1,0 +1,94 @@
+// What a letter says, before any of it is put on paper.
+import json { Json }
+import unicode
+import ./block { Word }
+import ./hand
+
+// The most that a sheet can hold and still be read on a small screen. Lengths are in characters.
+pub const most_postscripts = 8
+pub const longest_body = 500
+pub const longest_postscript = 120
+pub const longest_phrase = 40
+pub const longest_name = 20
+
+// What a postscript comments on: a sentence of the body, or an earlier postscript. Both count
+// from 0.
+pub type Subject = sentence(Int) | postscript(Int)
+pub Subject is Json
+
+pub data Postscript { text: Text, subject: Subject } where text.char_count() <= longest_postscript
+
+pub Postscript is Json
+
+// Each line of the body is a paragraph.
+pub data Letter {
+  greeting: Text,
+  body: Text,
+  closing: Text,
+  name: Text,
+  postscripts: List<Postscript>,
+}
+  where greeting.char_count() <= longest_phrase
+    and body.char_count() <= longest_body
+    and closing.char_count() <= longest_phrase
+    and name.char_count() <= longest_name
+    and postscripts.size <= most_postscripts
+
+pub Letter is Json
+
+// Written out in full, the later labels would be too long for any margin.
+const labels: List<Text> = ["PS", "PPS", "PPPS", "P⁴S", "P⁵S", "P⁶S", "P⁷S", "P⁸S"]
+
+pub fn label(index: Int) -> Text { labels[index] }
+
+// The words that go on the paper for a postscript: its label, and then all of its text.
+pub fn Letter.postscript_words(self, index: Int) -> List<Word> {
+  [hand.measure(label(index))] + hand.words(@postscripts[index].text)
+}
+
+pub data Sentence { text: Text, starts_paragraph: Bool }
+
+pub fn sentences(body: Str) -> List<Sentence> {
+  var found = List<Sentence>()
+  for paragraph in body.lines() {
+    words = unicode.words(paragraph)
+    var start = 0
+    for i, word in words {
+      if i + 1 < words.size and not is_break(word, words[i + 1]) { continue }
+      found.push(Sentence { text: words[start..i + 1].join(" "), starts_paragraph: start == 0 })
+      start = i + 1
+    }
+  }
+
+  found
+}
+
+const titles: List<Text> = ["Mr.", "Mrs.", "Ms.", "Dr.", "St.", "Prof.", "Rev."]
+
+// Whether a sentence ends between these two words.
+fn is_break(word: Str, next: Str) -> Bool {
+  (bare, _) = unicode.split_suffix_where(word, c => c is '"' | '\'' | ')' | '”' | '’')
+  is_initial = word.size == 2 and word[0] is 'A'..='Z' and word != "I." and word.ends_with(".")
+  if is_initial or titles.has(word) { return false }
+  if bare.ends_with("…") or bare.ends_with("...") { return starts_with_capital(next) }
+  [".", "!", "?", "。", "！", "？"].any(mark => bare.ends_with(mark))
+}
+
+fn starts_with_capital(word: Str) -> Bool {
+  not unicode.split_prefix_where(word, unicode.is_upper).0.is_empty()
+}
+
+// Whether every postscript comments on something that's there.
+pub fn Letter.has_every_subject(self) -> Bool {
+  sentence_count = sentences(@body).size
+  for index, postscript in @postscripts {
+    is_there = match postscript.subject {
+      :sentence(number) => 0 <= number < sentence_count
+      :postscript(number) => 0 <= number < index
+    }
+
+    if not is_there { return false }
+  }
+
+  true
+}

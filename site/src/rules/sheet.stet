@@ -1,0 +1,135 @@
+// A letter written out on a sheet of paper, with its stamp and signature, but no postscripts yet.
+import json { Json }
+import ./block { SetWord, Word, cell_size, cells_for }
+import ./grid { Area, Cell }
+import ./hand
+import ./letter { Letter, Subject, sentences }
+
+pub const most_columns = 32
+pub const most_rows = 40
+const stamp_side = 3
+
+// The name is signed larger than the rest, on two rows.
+pub const signature_percent = 160
+
+pub type Margin = Int where 0 <= it <= 16
+pub type LineWidth = Int where 1 <= it <= most_columns
+
+// How the letter sits on its sheet. Everything is in cells.
+pub data Paper {
+  line_width: LineWidth,
+  top: Margin,
+  right: Margin,
+  bottom: Margin,
+  left: Margin,
+  // The number of blank rows between paragraphs.
+  gap: Margin = 0,
+}
+
+pub Paper is Json
+
+// A postscript as a piece of the puzzle.
+pub data Piece { words: List<Word>, subject: Subject }
+
+pub data Sheet {
+  area: Area,
+  // The letter's words. Their lines are rows of the sheet, and they're measured from its left edge.
+  writing: List<SetWord>,
+  // The cells of each sentence.
+  passages: List<List<Cell>>,
+  signature: Area,
+  stamp: Area,
+  // Every cell that has writing, the signature or the stamp in it.
+  taken: List<Cell>,
+  pieces: List<Piece>,
+}
+
+// Writes phrases down the page, between two columns.
+type Pen {
+  left: Int,
+  right: Int,
+  row: Int,
+  column: Int,
+  writing: List<SetWord> = [],
+  inked: List<Cell> = [],
+}
+
+// Returns the cells that the phrase took. It starts in a fresh cell, so no two phrases share one.
+fn Pen.write(edit self, phrase: Str) -> ignorable List<Cell> {
+  var cells = List<Cell>(), at = @column * cell_size
+  for word in hand.words(phrase) {
+    if at + word.width > @right * cell_size {
+      @new_line()
+      at = @left * cell_size
+    }
+
+    @writing.push(SetWord { word, line: @row, left: at })
+    at += word.width
+    for x in @column..cells_for(at) { cells.push(Cell { x, y: @row }) }
+    @column = cells_for(at)
+  }
+
+  @inked.extend(cells)
+  cells
+}
+
+// Does nothing if the line is still empty.
+fn Pen.new_line(edit self) {
+  if @column > @left { @row += 1 }
+  @column = @left
+}
+
+fn Pen.new_paragraph(edit self, gap: Int) {
+  @new_line()
+  if not @writing.is_empty() { @row += gap }
+}
+
+fn total_width(phrase: Str) -> Int { hand.words(phrase).sum(word => word.width) }
+
+// Writes the closing against the right of the text, and returns the room below it for the name.
+fn Pen.sign_off(edit self, closing: Str, name: Str) -> Area {
+  width = cells_for((total_width(name) * signature_percent).ceil_div(100))
+  @left = max(@left, @right - max(cells_for(total_width(closing)), width))
+  @column = @left
+  @write(closing)
+  @new_line()
+  Area { x: @left, y: @row, width, height: if width > 0 { 2 } else { 0 } }
+}
+
+// Returns none if the letter doesn't suit this paper: the sheet would be too large, a word is wider
+// than a line, or the stamp would cover some of the writing.
+pub fn write_out(letter: Letter, paper: Paper) -> Sheet? {
+  if not letter.has_every_subject() { return none }
+
+  right = paper.left + paper.line_width
+  var pen = Pen { left: paper.left, right, row: paper.top, column: paper.left }
+  pen.write(letter.greeting)
+  var passages = List<List<Cell>>()
+  for sentence in sentences(letter.body) {
+    if sentence.starts_paragraph { pen.new_paragraph(paper.gap) }
+    passages.push(pen.write(sentence.text))
+  }
+
+  pen.new_paragraph(paper.gap)
+  signature = pen.sign_off(letter.closing, letter.name)
+  rows = signature.y + signature.height + paper.bottom
+  area = Area { x: 0, y: 0, width: right + paper.right, height: rows }
+  if not (stamp_side <= area.width <= most_columns and stamp_side <= rows <= most_rows) {
+    return none
+  }
+
+  stamp = Area { x: area.width - stamp_side, y: 0, width: stamp_side, height: stamp_side }
+  inked = pen.inked + signature.cells()
+  if inked.any(cell => cell.x >= right or stamp.has(cell)) { return none }
+
+  taken = inked + stamp.cells()
+  Sheet { area, writing: pen.writing, passages, signature, stamp, taken, pieces: pieces(letter) }
+}
+
+fn pieces(letter: Letter) -> List<Piece> {
+  List.filled_by(letter.postscripts.size, index => {
+    Piece { words: letter.postscript_words(index), subject: letter.postscripts[index].subject }
+  })
+}
+
+pub fn Sheet.free_count(self) -> Int { @area.width * @area.height - @taken.size }

@@ -1,0 +1,85 @@
+import ./letter { Postscript }
+
+// A small letter for other tests to share. Its sheet is drawn in the first test below.
+pub fn small_letter() -> Letter {
+  Letter {
+    greeting: "Dear Al,",
+    body: "The goat is well. So am I.\nCome soon.",
+    closing: "Love,",
+    name: "Jo",
+    postscripts: [
+      Postscript { text: "He ate my hat.", subject: :sentence(0) },
+      Postscript { text: "And yours.", subject: :postscript(0) },
+    ],
+  }
+}
+
+pub const small_paper = Paper { line_width: 7, top: 1, right: 3, bottom: 1, left: 2 }
+
+pub fn small_sheet() -> Sheet {
+  write_out(small_letter(), small_paper) else panic("the small letter suits its paper")
+}
+
+// Shows each sentence by its number, the stamp as $, the signature as & and other writing as #.
+fn map_of(sheet: Sheet) -> List<Text> {
+  List.filled_by(sheet.area.height, y => {
+    List.filled_by(sheet.area.width, x => mark_at(sheet, Cell { x, y })).join("")
+  })
+}
+
+fn mark_at(sheet: Sheet, cell: Cell) -> Text {
+  if not sheet.taken.has(cell) { return "." }
+  if sheet.passages.find_where(it => it.has(cell)) is some(number) { return "{number}" }
+  if sheet.stamp.has(cell) { "$" } else if sheet.signature.has(cell) { "&" } else { "#" }
+}
+
+// In pen units, the greeting is 68 wide, the first sentence 128, "So" 24 and "am I." 45.
+test "a letter is written between its margins, with the stamp in the corner" {
+  expect map_of(small_sheet()) == [
+    ".........$$$",
+    "..###....$$$",
+    "..0000001$$$",
+    "..11........",
+    "..2222......",
+    ".......##...",
+    ".......&&...",
+    ".......&&...",
+    "............",
+  ]
+  expect small_sheet().free_count() == 108 - 31
+}
+
+test "a gap goes between paragraphs, and a missing greeting or name takes no room" {
+  bare = Letter { ..small_letter(), greeting: " ", closing: "", name: "" }
+  paper = Paper { line_width: 10, top: 0, right: 3, bottom: 0, left: 0, gap: 1 }
+  sheet = write_out(bare, paper) else panic("it suits")
+  expect map_of(sheet) == ["000000111.$$$", "..........$$$", "2222......$$$", "............."]
+}
+
+test "paper that doesn't suit the letter is refused" {
+  expect write_out(small_letter(), Paper { ..small_paper, right: 1 }) is none
+  expect write_out(small_letter(), Paper { ..small_paper, line_width: 1 }) is none
+  expect write_out(small_letter(), Paper { ..small_paper, line_width: 28 }) is none
+  expect write_out(Letter { ..small_letter(), body: "" }, small_paper) is none
+}
+
+type Narrow = Int where 0 <= it <= 5
+
+test "every word is on the sheet, in cells that are taken just once" (
+  body: Text,
+  width: LineWidth,
+  margin: Narrow,
+) {
+  written = Letter { ..small_letter(), body: "Yes. " + body.first_bytes(400) }
+  paper = Paper { line_width: width, top: 3, right: margin, bottom: margin, left: margin }
+  sheet = write_out(written, paper) else return
+
+  expect sheet.writing.map(it => it.word) == hand.words("Dear Al, {written.body} Love,")
+  expect Set.of(sheet.taken).size == sheet.taken.size
+  expect sheet.taken.all(cell => sheet.area.has(cell))
+  for set in sheet.writing {
+    for x in set.left / cell_size..cells_for(set.right()) {
+      expect sheet.taken.has(Cell { x, y: set.line })
+    }
+  }
+}
