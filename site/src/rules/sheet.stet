@@ -1,9 +1,10 @@
 // A letter written out on a sheet of paper, with its stamp and signature, but no postscripts yet.
 import json { Json }
-import ./block { SetWord, Word, cell_size, cells_for }
+import ./block { SetWord, cell_size, cells_for }
 import ./grid { Area, Cell }
 import ./hand
-import ./letter { Letter, Subject, sentences }
+import ./letter { Letter, sentences }
+import ./piece { Piece }
 
 pub const most_columns = 32
 pub const most_rows = 40
@@ -27,9 +28,6 @@ pub data Paper {
 }
 
 pub Paper is Json
-
-// A postscript as a piece of the puzzle.
-pub data Piece { words: List<Word>, subject: Subject }
 
 pub data Sheet {
   area: Area,
