@@ -1,0 +1,96 @@
+// Lists the places where a postscript could go on an otherwise empty sheet, for the solver.
+import ./block { shape_widths }
+import ./grid { Cell, Placement, Turn }
+import ./piece { Piece }
+import ./sheet { Sheet }
+
+// A set of cells, as one word of bits for each row from `top` down. A sheet has at most 32 columns.
+pub data Mask { top: Int, rows: List<u32> }
+
+pub fn Mask.of(cells: [Cell]) -> Mask {
+  area = grid.bounds(cells)
+  var rows = List.filled(area.height, u32(0))
+  for cell in cells { rows[cell.y - area.y] |= u32(1) << cell.x }
+
+  Mask { top: area.y, rows }
+}
+
+fn Mask.row(self, y: Int) -> u32 { @rows.get(y - @top) else 0 }
+
+pub fn Mask.meets(self, other: Mask) -> Bool {
+  for y in max(@top, other.top)..min(@top + @rows.size, other.top + other.rows.size) {
+    if (@rows[y - @top] & other.rows[y - other.top]) != 0 { return true }
+  }
+
+  false
+}
+
+// These cells, and all that touch them.
+pub fn Mask.halo(self) -> Mask {
+  rows = List.filled_by(@rows.size + 2, i => {
+    y = @top + i - 1
+    (@row(y) <<% 1) | (@row(y) >> 1) | @row(y) | @row(y - 1) | @row(y + 1)
+  })
+
+  Mask { top: @top - 1, rows }
+}
+
+pub data Option { placement: Placement, mask: Mask, area: Int }
+
+pub fn Option.of(piece: Piece, placement: Placement) -> Option {
+  cells = piece.cells(placement)
+  Option { placement, mask: Mask.of(cells), area: cells.size }
+}
+
+// The snuggest come first, since they leave the most useful room for the others.
+pub fn options_for(sheet: Sheet, piece: Piece) -> List<Option> {
+  taken = Mask.of(sheet.taken)
+  reach = match piece.subject {
+    :sentence(number) => Mask.of(sheet.passages[number]).halo()
+    :postscript(_) => Mask.of(sheet.area.cells())
+  }
+
+  var options = List<Option>()
+  for form in forms(piece, max(sheet.area.width, sheet.area.height)) {
+    size = grid.bounds(piece.cells(form.placement))
+    for y in 0..=sheet.area.height - size.height {
+      for x in 0..=sheet.area.width - size.width {
+        mask = Mask { top: y, rows: form.mask.rows.map(row => row << x) }
+        if mask.meets(taken) or not mask.meets(reach) { continue }
+        start = form.placement.start.plus(Cell { x, y })
+        options.push(Option {
+          placement: Placement { ..form.placement, start },
+          mask,
+          area: form.area,
+        })
+      }
+    }
+  }
+
+  free = Mask.of(sheet.area.cells().filter(cell => not sheet.taken.has(cell)))
+  options.sorted_by(option => exposure(option, free))
+}
+
+// Each different shape that the piece can take, pushed into the top left corner.
+fn forms(piece: Piece, widest: Int) -> List<Option> {
+  var found = List<Option>()
+  for width in shape_widths(piece.words, widest) {
+    for turn in Turn.all {
+      area = grid.bounds(piece.cells(Placement { width, turn, start: Cell { x: 0, y: 0 } }))
+      if area.width > sheet.most_columns { continue }
+      form = Option.of(piece, Placement { width, turn, start: Cell { x: -area.x, y: -area.y } })
+      if not found.any(it => it.mask == form.mask) { found.push(form) }
+    }
+  }
+
+  found
+}
+
+// The number of free cells that an option covers or touches.
+fn exposure(option: Option, free: Mask) -> Int {
+  halo = option.mask.halo()
+  var count = 0
+  for i, row in halo.rows { count += (row & free.row(halo.top + i)).count_ones() }
+
+  count
+}
