@@ -107,3 +107,6 @@ pub fn fits(sheet: Sheet, layout: [Placement?]) -> Bool {
 
   layout.size == sheet.pieces.size and standings(sheet, layout).all(it => it == :settled)
 }
+
+// The layout in which every postscript is still on the desk.
+pub fn blank_layout(sheet: Sheet) -> Layout { List.filled(sheet.pieces.size, none) }

@@ -35,6 +35,13 @@ pub fn Mask.halo(self) -> Mask {
   Mask { top: @top - 1, rows }
 }
 
+fn Mask.shared_count(self, other: Mask) -> Int {
+  var count = 0
+  for i, row in @rows { count += (row & other.row(@top + i)).count_ones() }
+
+  count
+}
+
 pub data Option { placement: Placement, mask: Mask, area: Int }
 
 pub fn Option.of(piece: Piece, placement: Placement) -> Option {
@@ -42,7 +49,7 @@ pub fn Option.of(piece: Piece, placement: Placement) -> Option {
   Option { placement, mask: Mask.of(cells), area: cells.size }
 }
 
-// The snuggest come first, since they leave the most useful room for the others.
+// Those that leave the most useful room for the other postscripts come first.
 pub fn options_for(sheet: Sheet, piece: Piece) -> List<Option> {
   taken = Mask.of(sheet.taken)
   reach = match piece.subject {
@@ -68,7 +75,8 @@ pub fn options_for(sheet: Sheet, piece: Piece) -> List<Option> {
   }
 
   free = Mask.of(sheet.area.cells().filter(cell => not sheet.taken.has(cell)))
-  options.sorted_by(option => exposure(option, free))
+  wanted = Mask.of(commented_cells(sheet)).halo()
+  options.sorted_by(it => it.mask.halo().shared_count(free) + 3 * it.mask.shared_count(wanted))
 }
 
 // Each different shape that the piece can take, pushed into the top left corner.
@@ -86,11 +94,12 @@ fn forms(piece: Piece, widest: Int) -> List<Option> {
   found
 }
 
-// The number of free cells that an option covers or touches.
-fn exposure(option: Option, free: Mask) -> Int {
-  halo = option.mask.halo()
-  var count = 0
-  for i, row in halo.rows { count += (row & free.row(halo.top + i)).count_ones() }
+// The cells of all the sentences that have a postscript.
+fn commented_cells(sheet: Sheet) -> List<Cell> {
+  var cells = List<Cell>()
+  for piece in sheet.pieces {
+    if piece.subject is :sentence(number) { cells.extend(sheet.passages[number]) }
+  }
 
-  count
+  cells
 }

@@ -1,19 +1,52 @@
 // Searches for a layout that fits. Nothing here is trusted: `layout.fits` judges what it finds.
+//
+// The postscripts jostle. They're all put down, overlapping if need be, and then each that's in
+// trouble moves to wherever the trouble costs least. A cell costs more each time that it's fought
+// over, so a quarrel that can't be settled in one place is pushed somewhere else.
 import ./grid { Placement }
 import ./layout { Layout }
-import ./letter { Subject }
-import ./options { Option, options_for }
-import ./sheet { Sheet }
+import ./options { Mask, Option, options_for }
+import ./sheet { Sheet, most_columns }
 
-// A postscript that has yet to be placed, and the numbers of the options that are still open to it.
-data Pending { piece: Int, open: List<Int> }
+// A postscript that has to touch another, and what it costs for the two to be apart.
+data Bond { piece: Int, subject: Int, cost: Int = 1 }
 
-type Search { options: List<List<Option>>, subjects: List<Subject>, row_count: Int }
+type Jostle {
+  options: List<List<Option>>,
+  // The number of the option that each postscript has now.
+  chosen: List<Int>,
+  // What it costs to overlap in each cell, row by row.
+  costs: List<Int>,
+  bonds: List<Bond>,
+}
 
 // Finds places for the postscripts that `fixed` leaves on the desk. The others have to be on the
 // paper and clear of the letter. It gives up once it has looked at about `effort` options.
 pub fn solve(sheet: Sheet, fixed: [Placement?], effort: Int) -> Layout? {
-  var options = List<List<Option>>()
+  var jostle = try Jostle.start(sheet, fixed), spent = 0
+  while spent < effort {
+    var is_calm = true
+    for piece in 0..fixed.size {
+      if not jostle.raise_costs(piece) { continue }
+      is_calm = false
+      jostle.move_to_cheapest(piece)
+      spent += jostle.options[piece].size + cost_of_a_move
+    }
+
+    if is_calm {
+      return List.filled_by(fixed.size, piece => some(jostle.current(piece).placement))
+    }
+  }
+
+  none
+}
+
+// A move takes about as long as looking at this many options.
+const cost_of_a_move = 100
+
+// Returns none if some postscript has nowhere to go, even by itself.
+fn Jostle.start(sheet: Sheet, fixed: [Placement?]) -> Jostle? {
+  var options = List<List<Option>>(), bonds = List<Bond>()
   for i, piece in sheet.pieces {
     options.push(match fixed[i] {
       some(placement) => [Option.of(piece, placement)]
@@ -21,69 +54,80 @@ pub fn solve(sheet: Sheet, fixed: [Placement?], effort: Int) -> Layout? {
     })
 
     if options[i].is_empty() { return none }
+    if piece.subject is :postscript(subject) { bonds.push(Bond { piece: i, subject }) }
   }
 
-  pending = List.filled_by(options.size, piece => {
-    Pending { piece, open: List.filled_by(options[piece].size, i => i) }
-  })
-
-  subjects = sheet.pieces.map(it => it.subject)
-  search = Search { options, subjects, row_count: sheet.area.height }
-  var found: Layout = List.filled(fixed.size, none), effort_left = effort
-  if search.place(pending, edit found, edit effort_left) { found } else { none }
+  costs = List.filled(sheet.area.height * most_columns, 1)
+  Jostle { options, chosen: List.filled(fixed.size, 0), costs, bonds }
 }
 
-// Tries each option of the postscript that has the fewest left.
-fn Search.place(self, pending: [Pending], edit found: Layout, edit effort: Int) -> Bool {
-  next = pending.min_by(it => it.open.size) else return true
-  for number in next.open {
-    if effort <= 0 { return false }
-    effort -= pending.sum(it => it.open.size)
+fn Jostle.current(self, piece: Int) -> read Option { @options[piece][@chosen[piece]] }
 
-    option = @options[next.piece][number]
-    rest = @narrow(pending, next.piece, option) else continue
-    found[next.piece] = option.placement
-    if @has_room(rest) and @place(rest, edit found, edit effort) { return true }
+// The cells that all the other postscripts cover, row by row from the top of the sheet.
+fn Jostle.others(self, piece: Int) -> List<u32> {
+  var rows = List.filled(@costs.size / most_columns, u32(0))
+  for other in 0..@options.size {
+    if other == piece { continue }
+    mask = @current(other).mask
+    for i, row in mask.rows { rows[mask.top + i] |= row }
   }
 
-  false
+  rows
 }
 
-// What's left for the others once `piece` takes this option, or none if one of them has nothing.
-fn Search.narrow(self, pending: [Pending], piece: Int, taken: Option) -> List<Pending>? {
-  halo = taken.mask.halo()
-  var rest = List<Pending>()
-  for other in pending {
-    if other.piece == piece { continue }
-    must_touch =
-      @subjects[other.piece] == :postscript(piece) or @subjects[piece] == :postscript(other.piece)
-    options = @options[other.piece]
-    open = other.open.filter(number => {
-      not options[number].mask.meets(taken.mask)
-        and (not must_touch or options[number].mask.meets(halo))
-    })
-
-    if open.is_empty() { return none }
-    rest.push(Pending { piece: other.piece, open })
-  }
-
-  rest
-}
-
-// Whether the cells that can still be reached are enough for the smallest shapes that are left.
-fn Search.has_room(self, pending: [Pending]) -> Bool {
-  var reachable = List.filled(@row_count, u32(0)), needed = 0
-  for it in pending {
-    options = @options[it.piece]
-    var smallest = options[it.open[0]].area
-    for number in it.open {
-      option = options[number]
-      smallest = min(smallest, option.area)
-      for i, row in option.mask.rows { reachable[option.mask.top + i] |= row }
+// Makes whatever is wrong with this postscript cost more, and returns whether anything is.
+fn Jostle.raise_costs(edit self, piece: Int) -> Bool {
+  mask = @current(piece).mask
+  others = @others(piece)
+  var is_in_trouble = false
+  for i, row in mask.rows {
+    var shared = row & others[mask.top + i]
+    while shared != 0 {
+      @costs[(mask.top + i) * most_columns + shared.trailing_zeros()] += 1
+      shared &= shared - 1
+      is_in_trouble = true
     }
-
-    needed += smallest
   }
 
-  needed <= reachable.sum(row => Int(row.count_ones()))
+  for i in 0..@bonds.size {
+    partner = @bonds[i].partner_of(piece) else continue
+    if mask.meets(@current(partner).mask.halo()) { continue }
+    @bonds[i].cost += 1
+    is_in_trouble = true
+  }
+
+  is_in_trouble
+}
+
+fn Bond.partner_of(self, piece: Int) -> Int? {
+  if piece == @piece { @subject } else if piece == @subject { @piece } else { none }
+}
+
+fn Jostle.move_to_cheapest(edit self, piece: Int) {
+  others = @others(piece)
+  reaches = @bonds.filter_map(bond => (@current(try bond.partner_of(piece)).mask.halo(), bond.cost))
+  var cheapest = 0, least = Int(u32.max_value())
+  for number, option in @options[piece] {
+    var cost = @overlap_cost(option.mask, others, least)
+    if cost >= least { continue }
+    cost += reaches.sum(((halo, price)) => if option.mask.meets(halo) { 0 } else { price })
+    if cost < least { (cheapest, least) = (number, cost) }
+  }
+
+  @chosen[piece] = cheapest
+}
+
+// It stops counting once the cost has reached `limit`.
+fn Jostle.overlap_cost(self, mask: Mask, others: [u32], limit: Int) -> Int {
+  var cost = 0
+  for i, row in mask.rows {
+    var shared = row & others[mask.top + i]
+    while shared != 0 {
+      cost += @costs[(mask.top + i) * most_columns + shared.trailing_zeros()]
+      if cost >= limit { return cost }
+      shared &= shared - 1
+    }
+  }
+
+  cost
 }

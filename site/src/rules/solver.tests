@@ -1,6 +1,6 @@
 import ./grid { Turn }
 import ./layout { at, fits, standings }
-import ./letter { Letter, Postscript }
+import ./letter { Letter, Postscript, Subject }
 import ./sheet { Paper, small_letter, small_sheet, write_out }
 
 const plenty = 10_000_000
