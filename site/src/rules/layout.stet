@@ -36,7 +36,7 @@ pub spec fn is_settled(sheet: Sheet, prints: [List<Cell>], index: Int) -> Bool {
   }
 
   is_beside_subject = match sheet.pieces[index].subject {
-    :sentence(n) => 0 <= n < sheet.passages.size and share_an_edge(prints[index], sheet.passages[n])
+    :passage(n) => 0 <= n < sheet.passages.size and share_an_edge(prints[index], sheet.passages[n])
     :postscript(n) => 0 <= n < prints.size and share_an_edge(prints[index], prints[n])
   }
 
@@ -55,7 +55,7 @@ spec fn share_an_edge(these: [Cell], those: [Cell]) -> Bool {
 // The cells of whatever a postscript comments on.
 pub fn subject_cells(sheet: Sheet, prints: [List<Cell>], index: Int) -> List<Cell> {
   match sheet.pieces[index].subject {
-    :sentence(number) => sheet.passages.get(number) else []
+    :passage(number) => sheet.passages.get(number) else []
     :postscript(number) => prints.get(number) else []
   }
 }

@@ -1,17 +1,17 @@
 import ./grid { Turn, picture }
 import ./sheet { small_sheet }
 
-// The small sheet, whose first postscript is about sentence 0, and whose second is about the first.
+// The small sheet, whose first postscript is about passage 1, and whose second is about the first.
 //
 //     0123456789AB
 //   0 .........$$$
-//   1 ..###....$$$
-//   2 ..0000001$$$
-//   3 ..11........
-//   4 ..2222......
-//   5 .......##...
-//   6 .......&&...
-//   7 .......&&...
+//   1 ..000....$$$
+//   2 ..1111112$$$
+//   3 ..22........
+//   4 ..3333......
+//   5 .......44...
+//   6 .......44...
+//   7 .......44...
 //   8 ............
 pub fn at(x: Int, y: Int, width: Int, turn: Turn = :upright) -> Placement {
   Placement { width, turn, start: Cell { x, y } }

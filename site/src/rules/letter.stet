@@ -11,9 +11,9 @@ pub const longest_postscript = 120
 pub const longest_phrase = 40
 pub const longest_name = 20
 
-// What a postscript comments on: a sentence of the body, or an earlier postscript. Both count
+// What a postscript comments on: a passage of the letter, or an earlier postscript. Both count
 // from 0.
-pub type Subject = sentence(Int) | postscript(Int)
+pub type Subject = passage(Int) | postscript(Int)
 pub Subject is Json
 
 pub data Postscript { text: Text, subject: Subject } where text.char_count() <= longest_postscript
@@ -78,12 +78,23 @@ fn starts_with_capital(word: Str) -> Bool {
   not unicode.split_prefix_where(word, unicode.is_upper).0.is_empty()
 }
 
+// The parts of a letter that a postscript can comment on: the greeting, each sentence of the body,
+// and the closing with the name. The first and the last may be blank.
+pub fn passages(greeting: Str, body: Str, closing: Str, name: Str) -> List<Text> {
+  var found: List<Text> = [unicode.words(greeting).join(" ")]
+  found.append(sentences(body).map(it => it.text))
+  found.push(unicode.words("{closing} {name}").join(" "))
+  found
+}
+
+pub fn Letter.passages(self) -> List<Text> { passages(@greeting, @body, @closing, @name) }
+
 // Whether every postscript comments on something that's there.
 pub fn Letter.has_every_subject(self) -> Bool {
-  sentence_count = sentences(@body).size
+  texts = @passages()
   for index, postscript in @postscripts {
     is_there = match postscript.subject {
-      :sentence(number) => 0 <= number < sentence_count
+      :passage(number) => texts.get(number) is some(text) and not text.is_empty()
       :postscript(number) => 0 <= number < index
     }
 

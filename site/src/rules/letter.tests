@@ -24,13 +24,18 @@ fn about(subjects: [Subject]) -> Letter {
   Letter { greeting: "", body: "One. Two.", closing: "", name: "", postscripts }
 }
 
-test "a postscript comments on a sentence that exists, or on an earlier postscript" {
-  expect about([:sentence(1), :postscript(0)]).has_every_subject()
-  expect not about([:sentence(each(-1, 2))]).has_every_subject()
-  expect not about([:sentence(0), :postscript(each(-1, 1, 2))]).has_every_subject()
+test "a postscript comments on a passage that has words, or on an earlier postscript" {
+  expect about([:passage(2), :postscript(0)]).has_every_subject()
+  expect not about([:passage(each(-1, 0, 3, 4))]).has_every_subject()
+  expect not about([:passage(1), :postscript(each(-1, 1, 2))]).has_every_subject()
+}
+
+test "the passages are the greeting, the sentences and the sign-off" {
+  expect passages("Dear  Al,", "One. Two.", "Love,", "Jo")
+    == ["Dear Al,", "One.", "Two.", "Love, Jo"]
 }
 
 test "a postscript's words are its label and then its text" {
-  words = about([:sentence(0), :sentence(0)]).postscript_words(1)
+  words = about([:passage(1), :passage(1)]).postscript_words(1)
   expect words.map(it => it.text) == ["PPS", "Or", "not."]
 }

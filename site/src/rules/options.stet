@@ -53,7 +53,7 @@ pub fn Option.of(piece: Piece, placement: Placement) -> Option {
 pub fn options_for(sheet: Sheet, piece: Piece) -> List<Option> {
   taken = Mask.of(sheet.taken)
   reach = match piece.subject {
-    :sentence(number) => Mask.of(sheet.passages[number]).halo()
+    :passage(number) => Mask.of(sheet.passages[number]).halo()
     :postscript(_) => Mask.of(sheet.area.cells())
   }
 
@@ -94,11 +94,11 @@ fn forms(piece: Piece, widest: Int) -> List<Option> {
   found
 }
 
-// The cells of all the sentences that have a postscript.
+// The cells of all the passages that have a postscript.
 fn commented_cells(sheet: Sheet) -> List<Cell> {
   var cells = List<Cell>()
   for piece in sheet.pieces {
-    if piece.subject is :sentence(number) { cells.extend(sheet.passages[number]) }
+    if piece.subject is :passage(number) { cells.extend(sheet.passages[number]) }
   }
 
   cells

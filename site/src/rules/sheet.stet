@@ -33,7 +33,7 @@ pub data Sheet {
   area: Area,
   // The letter's words. Their lines are rows of the sheet, and they're measured from its left edge.
   writing: List<SetWord>,
-  // The cells of each sentence.
+  // The cells of each of `Letter.passages`.
   passages: List<List<Cell>>,
   signature: Area,
   stamp: Area,
@@ -53,7 +53,7 @@ type Pen {
 }
 
 // Returns the cells that the phrase took. It starts in a fresh cell, so no two phrases share one.
-fn Pen.write(edit self, phrase: Str) -> ignorable List<Cell> {
+fn Pen.write(edit self, phrase: Str) -> List<Cell> {
   var cells = List<Cell>(), at = @column * cell_size
   for word in hand.words(phrase) {
     if at + word.width > @right * cell_size {
@@ -84,14 +84,15 @@ fn Pen.new_paragraph(edit self, gap: Int) {
 
 fn total_width(phrase: Str) -> Int { hand.words(phrase).sum(word => word.width) }
 
-// Writes the closing against the right of the text, and returns the room below it for the name.
-fn Pen.sign_off(edit self, closing: Str, name: Str) -> Area {
+// Writes the closing against the right of the text, and returns its cells and the room for the
+// name.
+fn Pen.sign_off(edit self, closing: Str, name: Str) -> (List<Cell>, Area) {
   width = cells_for((total_width(name) * signature_percent).ceil_div(100))
   @left = max(@left, @right - max(cells_for(total_width(closing)), width))
   @column = @left
-  @write(closing)
+  cells = @write(closing)
   @new_line()
-  Area { x: @left, y: @row, width, height: if width > 0 { 2 } else { 0 } }
+  (cells, Area { x: @left, y: @row, width, height: if width > 0 { 2 } else { 0 } })
 }
 
 // Returns none if the letter doesn't suit this paper: the sheet would be too large, a word is wider
@@ -101,15 +102,15 @@ pub fn write_out(letter: Letter, paper: Paper) -> Sheet? {
 
   right = paper.left + paper.line_width
   var pen = Pen { left: paper.left, right, row: paper.top, column: paper.left }
-  pen.write(letter.greeting)
-  var passages = List<List<Cell>>()
+  var passages: List<List<Cell>> = [pen.write(letter.greeting)]
   for sentence in sentences(letter.body) {
     if sentence.starts_paragraph { pen.new_paragraph(paper.gap) }
     passages.push(pen.write(sentence.text))
   }
 
   pen.new_paragraph(paper.gap)
-  signature = pen.sign_off(letter.closing, letter.name)
+  (closing, signature) = pen.sign_off(letter.closing, letter.name)
+  passages.push(closing + signature.cells())
   rows = signature.y + signature.height + paper.bottom
   area = Area { x: 0, y: 0, width: right + paper.right, height: rows }
   if not (stamp_side <= area.width <= most_columns and stamp_side <= rows <= most_rows) {

@@ -8,7 +8,7 @@ pub fn small_letter() -> Letter {
     closing: "Love,",
     name: "Jo",
     postscripts: [
-      Postscript { text: "He ate my hat.", subject: :sentence(0) },
+      Postscript { text: "He ate my hat.", subject: :passage(1) },
       Postscript { text: "And yours.", subject: :postscript(0) },
     ],
   }
@@ -20,7 +20,7 @@ pub fn small_sheet() -> Sheet {
   write_out(small_letter(), small_paper) else panic("the small letter suits its paper")
 }
 
-// Shows each sentence by its number, the stamp as $, the signature as & and other writing as #.
+// Shows each passage by its number, and the stamp as $.
 fn map_of(sheet: Sheet) -> List<Text> {
   List.filled_by(sheet.area.height, y => {
     List.filled_by(sheet.area.width, x => mark_at(sheet, Cell { x, y })).join("")
@@ -30,22 +30,23 @@ fn map_of(sheet: Sheet) -> List<Text> {
 fn mark_at(sheet: Sheet, cell: Cell) -> Text {
   if not sheet.taken.has(cell) { return "." }
   if sheet.passages.find_where(it => it.has(cell)) is some(number) { return "{number}" }
-  if sheet.stamp.has(cell) { "$" } else if sheet.signature.has(cell) { "&" } else { "#" }
+  if sheet.stamp.has(cell) { "$" } else { "?" }
 }
 
 // In pen units, the greeting is 68 wide, the first sentence 128, "So" 24 and "am I." 45.
 test "a letter is written between its margins, with the stamp in the corner" {
   expect map_of(small_sheet()) == [
     ".........$$$",
-    "..###....$$$",
-    "..0000001$$$",
-    "..11........",
-    "..2222......",
-    ".......##...",
-    ".......&&...",
-    ".......&&...",
+    "..000....$$$",
+    "..1111112$$$",
+    "..22........",
+    "..3333......",
+    ".......44...",
+    ".......44...",
+    ".......44...",
     "............",
   ]
+  expect small_sheet().signature == Area { x: 7, y: 6, width: 2, height: 2 }
   expect small_sheet().free_count() == 108 - 31
 }
 
@@ -53,14 +54,15 @@ test "a gap goes between paragraphs, and a missing greeting or name takes no roo
   bare = Letter { ..small_letter(), greeting: " ", closing: "", name: "" }
   paper = Paper { line_width: 10, top: 0, right: 3, bottom: 0, left: 0, gap: 1 }
   sheet = write_out(bare, paper) else panic("it suits")
-  expect map_of(sheet) == ["000000111.$$$", "..........$$$", "2222......$$$", "............."]
+  expect map_of(sheet) == ["111111222.$$$", "..........$$$", "3333......$$$", "............."]
 }
 
 test "paper that doesn't suit the letter is refused" {
   expect write_out(small_letter(), Paper { ..small_paper, right: 1 }) is none
   expect write_out(small_letter(), Paper { ..small_paper, line_width: 1 }) is none
   expect write_out(small_letter(), Paper { ..small_paper, line_width: 28 }) is none
-  expect write_out(Letter { ..small_letter(), body: "" }, small_paper) is none
+  expect write_out(Letter { ..small_letter(), body: "", closing: "", name: "" }, small_paper)
+    is none
 }
 
 type Narrow = Int where 0 <= it <= 5

@@ -37,10 +37,10 @@ fn clear_places(sheet: Sheet, index: Int) -> List<Placement> {
 test "it finds a layout just when trying every pair of places does" {
   set_time_limit(120s)
   var outcomes = Set<Bool>()
-  for subject in [Subject.sentence(0), :sentence(1), :postscript(0)] {
+  for subject in [Subject.passage(1), :passage(2), :postscript(0)] {
     for left in 0..=1 {
       postscripts: List<Postscript> = [
-        Postscript { text: "He ate my hat.", subject: :sentence(0) },
+        Postscript { text: "He ate my hat.", subject: :passage(1) },
         Postscript { text: "And yours.", subject },
       ]
       paper = Paper { line_width: 6, top: 0, right: 3, bottom: 0, left }

@@ -10,7 +10,7 @@ pub fn hunt_to_the_end(letter: Letter, squeeze: Squeeze, seed: Int = 1) -> Puzzl
 
 fn chatty_letter(count: Int) -> Letter {
   postscripts = List.filled_by(count, i => {
-    Postscript { text: "I forgot to say that the bus leaves at ten.", subject: :sentence(i % 3) }
+    Postscript { text: "I forgot to say that the bus leaves at ten.", subject: :passage(1 + i % 3) }
   })
 
   Letter { ..small_letter(), postscripts }
@@ -33,7 +33,7 @@ test "the longest letter that can be typed finds paper" {
   set_time_limit(120s)
   line = "We have had a very quiet week and nothing is new. "
   postscripts = List.filled_by(8, i => {
-    Postscript { text: line.repeat(3).first_bytes(120), subject: :sentence(i) }
+    Postscript { text: line.repeat(3).first_bytes(120), subject: :passage(1 + i) }
   })
 
   letter = Letter { ..small_letter(), body: line.repeat(10), postscripts }
@@ -42,7 +42,7 @@ test "the longest letter that can be typed finds paper" {
 
 test "it gives up when too many postscripts crowd round one word" {
   set_time_limit(120s)
-  postscripts = List.filled(8, Postscript { text: "No.", subject: Subject.sentence(0) })
+  postscripts = List.filled(8, Postscript { text: "No.", subject: Subject.passage(1) })
   expect hunt_to_the_end(Letter { ..small_letter(), body: "I.", postscripts }, :snug) is none
 }
 
