@@ -1,0 +1,76 @@
+// The parts of a sheet that never move: the paper, the letter, the signature and the stamp.
+import icons { Drawing, Icon }
+import ../rules/block { cell_size }
+import ../rules/figures
+import ../rules/grid { Area, Cell }
+import ../rules/letter { Subject }
+import ../rules/puzzle { Puzzle }
+import ../rules/sheet { signature_percent }
+import ./ink { Line, Written }
+
+// The passage that's `pointed_at` is marked more strongly than the others.
+pub view Stationery(puzzle: Puzzle, picture: Drawing, pointed_at: Subject? = none) {
+  live written = puzzle.sheet
+  live subjects = @written.pieces.map(it => it.subject)
+  live inks = figures.inks(@subjects)
+
+  <Paper area={@written.area}/>
+  for number, cells in @written.passages key number {
+    first = @subjects.find(:passage(number)) else continue
+    <g
+      class="passage ink-{@inks[first]}"
+      class.pointed-at={pointed_at == Subject.passage(number)}
+      data-passage={number}
+    >
+      <Highlight cells={cells}/>
+    </g>
+  }
+  <g class="letter">
+    for i, set in @written.writing key i {
+      <g transform="translate({set.left} {set.line * cell_size})"><Written word={set.word}/></g>
+    }
+    <Signature name={puzzle.letter.name} area={@written.signature}/>
+  </g>
+  <Stamp area={@written.stamp} picture={picture}/>
+}
+
+view Paper(area: Area) {
+  live width = area.width * cell_size
+  live height = area.height * cell_size
+  live columns = List.filled_by(area.width - 1, x => "M{(x + 1) * cell_size} 0V{@height}")
+  live rows = List.filled_by(area.height - 1, y => "M0 {(y + 1) * cell_size}H{@width}")
+
+  <rect class="paper" width={@width} height={@height} rx="2"/>
+  <path class="ruling" d={(@columns + @rows).join("")}/>
+}
+
+view Highlight(cells: [Cell]) {
+  for i, run in figures.runs(cells) key i {
+    (left, top, width) = (run.x * cell_size, run.y * cell_size, run.width * cell_size)
+    <rect x={left + 1} y={top + 1} width={width - 2} height={cell_size - 2} rx="2"/>
+  }
+}
+
+view Signature(name: Str, area: Area) {
+  live width = area.width * cell_size
+
+  if area.height > 0 {
+    <g class="signature" transform="translate({area.x * cell_size} {area.y * cell_size})">
+      <rect width={@width} height={area.height * cell_size}/>
+      <g transform="scale({F64(signature_percent) / 100.0})"><Line text={name}/></g>
+      <path d="M4 41Q{@width / 2} 33 {@width - 4} 36Q{@width / 2} 38 {@width / 3} 44"/>
+    </g>
+  }
+}
+
+view Stamp(area: Area, picture: Drawing) {
+  <g class="stamp" transform="translate({area.x * cell_size} {area.y * cell_size})">
+    <rect class="gum" x="4" y="4" width="64" height="64"/>
+    // A line of round dots in the paper's color bites the perforations out of the edge.
+    <rect class="perforations" x="4" y="4" width="64" height="64"/>
+    <rect class="face" x="10" y="10" width="52" height="52"/>
+    <rect class="frame" x="12.5" y="12.5" width="47" height="47"/>
+    <Icon name={picture} x="21" y="17" width="30" height="30" stroke-width="1.3"/>
+    <text x="36" y="55.5">"POSTAGE"</text>
+  </g>
+}
