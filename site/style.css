@@ -18,6 +18,31 @@ body {
   background: radial-gradient(120% 90% at 38% 30%, #2b4b45, var(--desk) 60%, #142624) fixed var(--desk);
 }
 
+/* The look's controls, in the colors of the desk. */
+.screen {
+  --foreground: #f3ecd9;
+  --faint: #bccdc4;
+  --muted-foreground: var(--faint);
+  --background: #28463f;
+  --card: #28463f;
+  --popover: #213b37;
+  --muted: #33564e;
+  --secondary: #33564e;
+  --accent: #3a6057;
+  --border: #47685f;
+  --input: #7f9d93;
+
+  display: flex;
+  flex-direction: column;
+  min-height: 100dvh;
+  background: none;
+  color: var(--foreground);
+}
+
+@media (min-width: 52.01rem) {
+  .screen:has(.play) { height: 100dvh; min-height: 34rem; overflow: clip; }
+}
+
 /* A passage and its postscripts share an ink, for writing, and a wash, for highlighting. */
 .ink-0 { --ink: #1a4fa3; --wash: #8fbcf5; }
 .ink-1 { --ink: #9a4a00; --wash: #f7b463; }

@@ -1,7 +1,7 @@
 // A puzzle being played: where the postscripts are, which is in hand, and what can be undone.
 import extra/undo { History }
 import ./grid { Cell, Placement }
-import ./layout { Layout, blank_layout, fits, footprints, subject_cells }
+import ./layout { Layout, blank_layout, fits, footprints, standings, subject_cells }
 import ./moves
 import ./piece { Piece }
 import ./sheet { Sheet }
@@ -79,6 +79,13 @@ pub fn Game.pick(edit self, index: Int) {
   middle = subject.get(subject.size / 2)
     else Cell { x: @sheet.area.width / 2, y: @sheet.area.height / 2 }
   @put(moves.centered_on(@sheet.pieces[index], @sheet.area, middle))
+}
+
+// Picks the postscript after the selected one, or with none selected, the first that isn't in
+// place.
+pub fn Game.pick_next(edit self) {
+  first_unsettled = standings(@sheet, @layout).find_where(it => it != :settled) else 0
+  @pick(@selected.map(index => (index + 1) % @layout.size) else first_unsettled)
 }
 
 pub fn Game.deselect(edit self) {

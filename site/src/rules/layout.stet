@@ -110,3 +110,16 @@ pub fn fits(sheet: Sheet, layout: [Placement?]) -> Bool {
 
 // The layout in which every postscript is still on the desk.
 pub fn blank_layout(sheet: Sheet) -> Layout { List.filled(sheet.pieces.size, none) }
+
+// The cells where a postscript is off the paper or on top of something, each listed once.
+pub fn clashes(sheet: Sheet, prints: [List<Cell>]) -> List<Cell> {
+  var found = List<Cell>()
+  for index, cells in prints {
+    for cell in cells {
+      is_clash = not sheet.area.has(cell) or is_blocked(sheet, prints, index, cell)
+      if is_clash and not found.has(cell) { found.push(cell) }
+    }
+  }
+
+  found
+}

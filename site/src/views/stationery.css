@@ -18,6 +18,9 @@
   transition: fill-opacity 0.2s, stroke 0.2s, opacity 1.2s;
 }
 
+/* Writing that has no postscript is shaded too, to show which cells it takes. */
+.passage.bare { fill: #d9d2bf; opacity: var(--guides, 1); }
+
 .passage.pointed-at {
   fill-opacity: 0.8;
   stroke: var(--ink);
@@ -25,11 +28,6 @@
 }
 
 .signature { --nib: 1; }
-
-.signature > rect {
-  fill: var(--letter-ink);
-  opacity: calc(0.06 * var(--guides, 1));
-}
 
 .signature > path {
   fill: none;

@@ -16,9 +16,10 @@ pub view Stationery(puzzle: Puzzle, picture: Drawing, pointed_at: Subject? = non
 
   <Paper area={@written.area}/>
   for number, cells in @written.passages key number {
-    first = @subjects.find(:passage(number)) else continue
+    ink = @subjects.find(:passage(number)).map(first => @inks[first])
     <g
-      class="passage ink-{@inks[first]}"
+      class="passage ink-{ink else -1}"
+      class.bare={ink is none}
       class.pointed-at={pointed_at == Subject.passage(number)}
       data-passage={number}
     >
@@ -56,7 +57,6 @@ view Signature(name: Str, area: Area) {
 
   if area.height > 0 {
     <g class="signature" transform="translate({area.x * cell_size} {area.y * cell_size})">
-      <rect width={@width} height={area.height * cell_size}/>
       <g transform="scale({F64(signature_percent) / 100.0})"><Line text={name}/></g>
       <path d="M4 41Q{@width / 2} 33 {@width - 4} 36Q{@width / 2} 38 {@width / 3} 44"/>
     </g>

@@ -1,0 +1,71 @@
+.slips {
+  display: grid;
+  grid-template-columns: 1fr 1fr;
+  gap: 0.6rem;
+  margin: 0;
+  padding: 0;
+  list-style: none;
+}
+
+li { display: grid; min-width: 0; margin: 0; }
+
+.slip {
+  position: relative;
+  display: flex;
+  flex-direction: column;
+  align-items: stretch;
+  gap: 0.2rem;
+  min-width: 0;
+  padding: 0.55rem 0.6rem 0.35rem;
+  border-radius: 3px;
+  background: var(--paper);
+  color: #4d473c;
+  box-shadow: 0 1px 2px #0006, 0 3px 8px #0003;
+  text-align: start;
+  user-select: none;
+  transition: opacity 0.2s;
+}
+
+.slip[aria-pressed="true"] { box-shadow: 0 0 0 2px var(--desk), 0 0 0 4px var(--wash); }
+.slip > svg { width: 100%; max-width: 9.5rem; height: auto; margin-bottom: auto; }
+
+/* Once a postscript is on the sheet, its slip keeps only a faint copy. */
+.slip:not(.waiting) { background: #d9d6c6; }
+.slip:not(.waiting) > svg { opacity: 0.4; }
+
+.about {
+  overflow: hidden;
+  font-size: 0.76rem;
+  font-style: italic;
+  text-overflow: ellipsis;
+  white-space: nowrap;
+}
+
+.standing {
+  position: absolute;
+  top: 0.35rem;
+  right: 0.35rem;
+  display: flex;
+  align-items: center;
+  gap: 0.2em;
+  padding: 0.05em 0.55em;
+  border-radius: 1em;
+  background: #a8261d;
+  color: white;
+  font-size: 0.76rem;
+}
+
+.settled .standing { background: #22603a; }
+.waiting .standing { display: none; }
+
+/* A few slips can have the whole column. */
+@media (min-width: 52.01rem) {
+  .slips:not(:has(> :nth-child(4))) { grid-template-columns: 1fr; }
+  .slips:not(:has(> :nth-child(4))) .slip > svg { max-width: 11rem; }
+  .slips:not(:has(> :nth-child(4))) .about { font-size: 0.85rem; }
+}
+
+@media (max-width: 52rem) {
+  .slips { display: flex; margin: 0 -0.75rem; padding: 0.3rem 0.75rem 0.6rem; overflow-x: auto; }
+  li { flex: 0 0 9rem; }
+}
