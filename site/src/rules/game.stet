@@ -140,10 +140,24 @@ fn Game.put(edit self, placement: Placement) {
   @arrange(layout)
 }
 
-// Begins a drag. A postscript that's on the desk comes to the pointer.
+// Begins dragging a postscript that's on the paper.
 pub fn Game.grab(edit self, index: Int, hold: Hold, pointer: Point) {
   @cancel_drag()
-  anchor = @layout[index] else moves.centered_on(@sheet.pieces[index], @sheet.area, pointer.cell())
+  @begin_drag(index, hold, pointer, @layout[index] else return)
+}
+
+// Begins dragging a postscript from its slip, so it comes to the pointer from wherever it was.
+pub fn Game.fetch(edit self, index: Int, pointer: Point) {
+  @cancel_drag()
+  @begin_drag(
+    index,
+    :body,
+    pointer,
+    moves.centered_on(@sheet.pieces[index], @sheet.area, pointer.cell()),
+  )
+}
+
+fn Game.begin_drag(edit self, index: Int, hold: Hold, pointer: Point, anchor: Placement) {
   @grip = Grip { hold, from: pointer, pointer, anchor, before: @layout }
   @selected = index
   @layout[index] = anchor

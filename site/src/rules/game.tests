@@ -71,6 +71,7 @@ type Index = Int where 0 <= it <= 1
 type Step =
   | pick(Index)
   | grab(Index, Hold, i8, i8)
+  | fetch(Index, i8, i8)
   | drag(i8, i8)
   | release
   | cancel
@@ -86,6 +87,7 @@ fn Game.take_step(edit self, step: Step) {
   match step {
     :pick(index) => @pick(index)
     :grab(index, hold, x, y) => @grab(index, hold, point(F64(x), F64(y)))
+    :fetch(index, x, y) => @fetch(index, point(F64(x), F64(y)))
     :drag(x, y) => @drag_to(point(F64(x), F64(y)))
     :release => @release()
     :cancel => @cancel_drag()

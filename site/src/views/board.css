@@ -5,11 +5,27 @@
   overflow: visible;
   box-shadow: var(--lifted);
   border-radius: 4px;
+  touch-action: none;
+  user-select: none;
 }
 
-.piece { --dashes: 2.5 2; --edge: 0.9; --cover: 0.88; --tint: 8%; }
+#sheet.dragging { --glide: 0.08s; cursor: grabbing; }
+
+.piece { --dashes: 2.5 2; --edge: 0.9; --cover: 0.88; --tint: 8%; cursor: grab; }
 .piece.settled { --dashes: none; --edge: 0.6; --cover: 1; --tint: 26%; }
 .piece.selected { --edge: 1.3; filter: drop-shadow(0 1px 1.5px #0006); }
+
+.margin { stroke: var(--ink); stroke-width: 0.6; stroke-dasharray: 1 2; }
+.reach { fill: transparent; }
+.handle { fill: var(--ink); stroke: var(--paper); stroke-width: 0.8; }
+#tab, #knob { color: white; }
+#tab { cursor: ew-resize; }
+#tab.sideways { cursor: ns-resize; }
+#knob { cursor: pointer; }
+
+@media (prefers-reduced-motion: no-preference) {
+  .tab { transition: transform var(--glide, 0.18s) ease-out; }
+}
 
 .clash { pointer-events: none; }
 .clash rect { fill: var(--fault); opacity: 0.1; }

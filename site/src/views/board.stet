@@ -1,5 +1,5 @@
 // The sheet, with the postscripts that are on it.
-import icons { Drawing }
+import icons { Drawing, Icon }
 import ../rules/block { cell_size }
 import ../rules/figures
 import ../rules/game { Game }
@@ -9,9 +9,18 @@ import ../rules/letter { label }
 import ../rules/piece { Piece }
 import ../rules/puzzle { Puzzle }
 import ./piece_view { BlockView, Placed }
+import ./pointing { can_begin_drag, point_of }
 import ./stationery { Stationery }
 
+type Handle = tab | knob
+
 pub view Board(puzzle: Puzzle, picture: Drawing, edit game: Game) {
+  // The pointer that's dragging.
+  var pointer_id: Int? = none
+
+  // The handle that's just been pressed, which it notes before the press bubbles up to the sheet.
+  var pressed: Handle? = none
+
   live sheet = puzzle.sheet
   live places = @game.layout
   live selected = @game.selected
@@ -21,12 +30,38 @@ pub view Board(puzzle: Puzzle, picture: Drawing, edit game: Game) {
   // The selected postscript is drawn last, on top of the others.
   live order = List.filled_by(@places.size, i => i).sorted_by(i => @selected == i)
 
+  // The sheet follows the pointer, and not each piece, so a drag outlives their being reordered.
+  fn press(event: PointerEvent) {
+    handle = @pressed.take()
+    if not can_begin_drag(event, @game) { return }
+    point = point_of(event, @game) else return
+    @pointer_id = event.id
+    match handle {
+      some(:knob) => @game.turn()
+      some(:tab) => @game.grab(@game.selected else return, :tab, point)
+      none => @game.grab(@game.piece_at(point.cell()) else return @game.deselect(), :body, point)
+    }
+  }
+
+  fn let_go(event: PointerEvent, is_canceled: Bool) {
+    if @pointer_id != event.id { return }
+    @pointer_id = none
+    if is_canceled { @game.cancel_drag() } else { @game.release() }
+  }
+
   <svg
     id="sheet"
+    class.dragging={@game.is_dragging()}
     viewBox="0 0 {@sheet.area.width * cell_size} {@sheet.area.height * cell_size}"
     style.--ratio={F64(@sheet.area.width) / F64(@sheet.area.height)}
     role="group"
     aria-label="The letter"
+    on.pointerdown={press(event)}
+    on.pointermove={
+      if @pointer_id == event.id { @game.drag_to(point_of(event, @game) else return) }
+    }
+    on.pointerup={let_go(event, false)}
+    on.pointercancel={let_go(event, true)}
   >
     <Stationery
       puzzle={puzzle}
@@ -46,6 +81,11 @@ pub view Board(puzzle: Puzzle, picture: Drawing, edit game: Game) {
       </g>
     }
     for cell in layout.clashes(@sheet, @prints) key (cell.x, cell.y) { <Clash cell={cell}/> }
+    if @selected is some(index) and @places[index] is some(placement) {
+      <g class="ink-{@inks[index]}" key={index}>
+        <Handles piece={@sheet.pieces[index]} placement={placement} on.press={@pressed = value}/>
+      </g>
+    }
   </svg>
 }
 
@@ -68,6 +108,38 @@ view PieceOnPaper(
   >
     <Placed block={@block} placement={placement}><BlockView block={@block}/></Placed>
   </g>
+}
+
+// A tab at the end of the lines to reshape the selected postscript, and a knob to turn it.
+view Handles(piece: Piece, placement: Placement, on.press: Handle) {
+  live block = piece.block(placement.width)
+
+  <Placed block={@block} placement={placement} aria-hidden="true">
+    <g class="tab" style.transform="translateX({@block.width() * cell_size}px)">
+      <path class="margin" d="M0 0V{@block.lines.size * cell_size}"/>
+      <g
+        id="tab"
+        class.sideways={placement.turn.degrees % 180 != 0}
+        on.pointerdown={on.press(:tab)}
+      >
+        <rect class="reach" x="-6" y="-2" width="22" height="28"/>
+        <rect class="handle" x="-2" y="3" width="12" height="18" rx="4"/>
+        <Icon
+          name={icons.chevrons_left_right}
+          x="-1"
+          y="7"
+          width="10"
+          height="10"
+          stroke-width="3"
+        />
+      </g>
+    </g>
+    <g id="knob" on.pointerdown={on.press(:knob)}>
+      <circle class="reach" cx="-4" cy="-4" r="11"/>
+      <circle class="handle" cx="-3" cy="-3" r="6.5"/>
+      <Icon name={icons.rotate_cw} x="-7" y="-7" width="8" height="8" stroke-width="3"/>
+    </g>
+  </Placed>
 }
 
 // Red hatching, over a cell that two things want.

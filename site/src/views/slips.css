@@ -22,6 +22,8 @@ li { display: grid; min-width: 0; margin: 0; }
   color: #4d473c;
   box-shadow: 0 1px 2px #0006, 0 3px 8px #0003;
   text-align: start;
+  cursor: grab;
+  touch-action: pan-y;
   user-select: none;
   transition: opacity 0.2s;
 }
@@ -68,4 +70,5 @@ li { display: grid; min-width: 0; margin: 0; }
 @media (max-width: 52rem) {
   .slips { display: flex; margin: 0 -0.75rem; padding: 0.3rem 0.75rem 0.6rem; overflow-x: auto; }
   li { flex: 0 0 9rem; }
+  .slip { touch-action: pan-x; }
 }

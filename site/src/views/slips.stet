@@ -9,6 +9,12 @@ import ../rules/moves
 import ../rules/puzzle { Puzzle }
 import ../rules/wording
 import ./piece_view { BlockView }
+import ./pointing { can_begin_drag, point_of }
+
+// A press on a slip becomes a drag once the pointer has moved this many pixels.
+const drag_threshold = 6.0
+
+data Press { pointer_id: Int, x: F64, y: F64 }
 
 pub view Slips(puzzle: Puzzle, standings: [Standing], edit game: Game) {
   live inks = figures.inks(puzzle.sheet.pieces.map(it => it.subject))
@@ -23,9 +29,40 @@ pub view Slips(puzzle: Puzzle, standings: [Standing], edit game: Game) {
 }
 
 view Slip(puzzle: Puzzle, index: Int, standing: Standing, edit game: Game) {
+  var press: Press? = none
+
+  // The browser sends a click at the end of a drag too, and that one mustn't pick the postscript.
+  var was_dragged = false
+
   live piece = puzzle.sheet.pieces[index]
   live block = @piece.block(moves.width_at_rest(@piece, puzzle.sheet.area))
   live subject = wording.subject_of(puzzle.letter, index)
+
+  fn begin(event: PointerEvent) {
+    if not can_begin_drag(event, @game) { return }
+    @press = Press { pointer_id: event.id, x: event.client_x, y: event.client_y }
+    @was_dragged = false
+  }
+
+  fn follow(event: PointerEvent) {
+    start = @press else return
+    point = point_of(event, @game) else return
+    if start.pointer_id != event.id { return }
+
+    if @was_dragged {
+      @game.drag_to(point)
+    } else if (event.client_x - start.x).hypot(event.client_y - start.y) > drag_threshold {
+      @was_dragged = true
+      @game.fetch(index, point)
+    }
+  }
+
+  fn let_go(event: PointerEvent, is_canceled: Bool) {
+    if @press?.pointer_id != event.id { return }
+    @press = none
+    if not @was_dragged { return }
+    if is_canceled { @game.cancel_drag() } else { @game.release() }
+  }
 
   <button
     id="slip-{index}"
@@ -33,7 +70,11 @@ view Slip(puzzle: Puzzle, index: Int, standing: Standing, edit game: Game) {
     aria-label="{label(index)} {puzzle.letter.postscripts[index].text}"
     aria-describedby="about-{index} standing-{index}"
     aria-pressed={@game.selected == index}
-    on.click={@game.pick(index)}
+    on.pointerdown={begin(event)}
+    on.pointermove={follow(event)}
+    on.pointerup={let_go(event, false)}
+    on.pointercancel={let_go(event, true)}
+    on.click={if event.click_count == 0 or not @was_dragged { @game.pick(index) }}
   >
     <svg
       viewBox="0 0 {max(@block.width(), 6) * cell_size} {@block.lines.size * cell_size}"
