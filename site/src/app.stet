@@ -1,9 +1,23 @@
-import icons
-import ./rules/postbag
-import ./views/play { Play }
+// Chooses the screen. The address's fragment says which, so the page works on any static host.
+import router
+import site
+import ./progress
+import ./rules/postbag { episodes }
+import ./views/episode { EpisodeScreen }
+
+const config = site.Config { base: "./" }
 
 view Page() {
-  live episode = postbag.episodes[0]
+  live fragment = router.fragment()
 
-  <Play puzzle={@episode.puzzle()} title={@episode.title} tip={@episode.tip} picture={icons.house}/>
+  if @fragment.to_int() is some(number) and 1 <= number <= episodes.size {
+    <EpisodeScreen key={number} number={number}/>
+  } else {
+    <Home/>
+  }
+}
+
+// This puts the letter in the address, so that Back and a reload return to the same one.
+view Home() {
+  task open_a_letter { router.replace("#{progress.first_unposted()}") }
 }

@@ -60,13 +60,15 @@ pub fn Game.piece_at(self, cell: Cell) -> Int? {
   prints.find_last_where(cells => cells.has(cell))
 }
 
-// Makes a change as one step of the history. A drag in progress is dropped first.
+// Makes a change as one step of the history. A drag in progress is dropped first. The winning move
+// lets go of its postscript, so that nothing is drawn over the finished letter.
 pub fn Game.arrange(edit self, layout: Layout) {
   require layout.size == @layout.size
 
   @cancel_drag()
-  if layout != @layout { @history.record(replace(edit @layout, layout)) }
-  if @in_hand() is none { @selected = none }
+  if layout == @layout { return }
+  @history.record(replace(edit @layout, layout))
+  if @in_hand() is none or @is_won() { @selected = none }
 }
 
 // Selects a postscript. If it's on the desk, it's put down over whatever it comments on.

@@ -9,6 +9,8 @@
   user-select: none;
 }
 
+/* Once it all fits, the grid and the outlines fade, and leave just a very full letter. */
+#sheet.posted { --guides: 0; }
 #sheet.dragging { --glide: 0.08s; cursor: grabbing; }
 
 .piece { --dashes: 2.5 2; --edge: 0.9; --cover: 0.88; --tint: 8%; cursor: grab; }

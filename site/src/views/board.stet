@@ -10,7 +10,7 @@ import ../rules/piece { Piece }
 import ../rules/puzzle { Puzzle }
 import ./piece_view { BlockView, Placed }
 import ./pointing { can_begin_drag, point_of }
-import ./stationery { Stationery }
+import ./stationery { Postmark, Stationery }
 
 type Handle = tab | knob
 
@@ -51,6 +51,7 @@ pub view Board(puzzle: Puzzle, picture: Drawing, edit game: Game) {
 
   <svg
     id="sheet"
+    class.posted={@game.is_won()}
     class.dragging={@game.is_dragging()}
     viewBox="0 0 {@sheet.area.width * cell_size} {@sheet.area.height * cell_size}"
     style.--ratio={F64(@sheet.area.width) / F64(@sheet.area.height)}
@@ -81,6 +82,7 @@ pub view Board(puzzle: Puzzle, picture: Drawing, edit game: Game) {
       </g>
     }
     for cell in layout.clashes(@sheet, @prints) key (cell.x, cell.y) { <Clash cell={cell}/> }
+    if @game.is_won() { <Postmark stamp={@sheet.stamp}/> }
     if @selected is some(index) and @places[index] is some(placement) {
       <g class="ink-{@inks[index]}" key={index}>
         <Handles piece={@sheet.pieces[index]} placement={placement} on.press={@pressed = value}/>

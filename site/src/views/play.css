@@ -24,6 +24,16 @@ h2 { margin: 0; font-size: 1.25rem; }
 .tally { color: var(--primary-text); font-size: 0.88rem; }
 .tip { flex-basis: 100%; margin: 0; color: var(--faint); font-size: 0.9rem; line-height: 1.35; }
 
+.ending { display: grid; flex-basis: 100%; gap: 0.9rem; margin: 0.5rem 0; }
+
+@media (prefers-reduced-motion: no-preference) {
+  .ending { animation: arrive 0.5s 0.6s ease-out backwards; }
+}
+
+@keyframes arrive {
+  from { opacity: 0; translate: 2rem 0; }
+}
+
 .stage {
   z-index: 1;
   display: grid;

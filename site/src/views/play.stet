@@ -1,28 +1,62 @@
 // The screen on which a puzzle is played.
 import icons { Drawing }
+import json { Json }
+import storage
 import widgets/shortcuts
 import ../rules/game { Game }
-import ../rules/layout
+import ../rules/layout { Layout }
 import ../rules/puzzle { Puzzle }
 import ../rules/wording
 import ./board { Board }
 import ./ink { Scrawl }
+import ./masthead { Masthead }
 import ./slips { Slips }
 import ./tools { Shapes, Tools }
 
-pub view Play(puzzle: Puzzle, title: Str, tip: Str, picture: Drawing) {
-  var game = Game(puzzle.sheet)
+data Saved { layout: Layout = [] }
+Saved is Json
+
+// The layout is saved under `name`. The children are shown once the puzzle is solved.
+pub view Play(
+  puzzle: Puzzle,
+  name: Str,
+  title: Str,
+  tip: Str,
+  picture: Drawing,
+  children: view(),
+  on.win,
+  number: Int? = none,
+) {
+  live saved = storage.slot("layout {name}", Saved {}, on.outside_change: take_up_saved())
+  var game = Game(puzzle.sheet, @saved.value.layout)
   var listener = shortcuts.Listener()
 
   live places = @game.layout
   live standings = layout.standings(puzzle.sheet, @places)
   live settled_count = @standings.count(it => it == :settled)
-  live status = if @game.is_won() {
+  live resting_layout = @game.resting_layout()
+  live is_won = @game.is_won()
+  live status = if @is_won {
     "Everything fits."
   } else if @game.selected is some(index) {
     wording.advice(puzzle.letter, index, @standings[index])
   } else {
     "Pick up a postscript."
+  }
+
+  // Another tab has moved something. The history goes too, or Undo here would erase that work.
+  fn take_up_saved() { @game = Game(puzzle.sheet, @saved.value.layout) }
+
+  task save {
+    restart on @resting_layout
+    if Game(puzzle.sheet, @saved.value.layout).layout != @resting_layout {
+      @saved.set(Saved { layout: @resting_layout })
+    }
+  }
+
+  task post {
+    run while @is_won
+    on.win()
   }
 
   fn press(event: KeyEvent) {
@@ -31,11 +65,13 @@ pub view Play(puzzle: Puzzle, title: Str, tip: Str, picture: Drawing) {
   }
 
   <div class="screen dark" on.keydown={press(event)}>
+    <title>"{title} · Room for a Postscript"</title>
+    <Masthead current={number}/>
     <main class="play">
       <header>
         <h2><Scrawl text={title}/></h2>
         <span class="tally">"{@settled_count} of {@standings.size} in place"</span>
-        <p class="tip">{tip}</p>
+        if @is_won { <div class="ending">children()</div> } else { <p class="tip">{tip}</p> }
       </header>
       <div class="stage"><Board puzzle={puzzle} picture={picture} game={edit @game}/></div>
       <div class="controls">

@@ -74,3 +74,15 @@ view Stamp(area: Area, picture: Drawing) {
     <text x="36" y="55.5">"POSTAGE"</text>
   </g>
 }
+
+// The mark that cancels the stamp.
+pub view Postmark(stamp: Area) {
+  <g transform="translate({stamp.x * cell_size + 26} {stamp.y * cell_size + 44}) rotate(-14)">
+    <g class="postmark" role="img" aria-label="Postmark">
+      <circle r="23"/>
+      <circle r="20"/>
+      for y in [-12, -4, 4, 12] { <path d="M25 {y}q5 -4 10 0t10 0t10 0"/> }
+      <text y="3">"POSTED"</text>
+    </g>
+  </g>
+}
