@@ -1,4 +1,5 @@
 // What the page says about a postscript.
+import ./hints { Hint }
 import ./layout { Standing }
 import ./letter { Letter, label }
 
@@ -26,5 +27,14 @@ pub fn advice(written: Letter, index: Int, standing: Standing) -> Text {
     :overlapping => "{name} is on top of something. Move it, reshape it or turn it."
     :astray => "{name} has to touch {subject_of(written, index)} along an edge."
     :settled => "{name} is in place."
+  }
+}
+
+pub fn suggestion(hint: Hint) -> Text {
+  name = "The {label(hint.piece)}"
+  if hint.is_a_rethink {
+    "{name} may be in the others' way. Try it in the dotted outline."
+  } else {
+    "{name} could go in the dotted outline."
   }
 }

@@ -17,6 +17,16 @@
 .piece.settled { --dashes: none; --edge: 0.6; --cover: 1; --tint: 26%; }
 .piece.selected { --edge: 1.3; filter: drop-shadow(0 1px 1.5px #0006); }
 
+.ghost-outline {
+  fill: var(--wash);
+  fill-opacity: 0.3;
+  stroke: var(--ink);
+  stroke-width: 1.8;
+  stroke-linecap: round;
+  stroke-dasharray: 0 4;
+  pointer-events: none;
+}
+
 .margin { stroke: var(--ink); stroke-width: 0.6; stroke-dasharray: 1 2; }
 .reach { fill: transparent; }
 .handle { fill: var(--ink); stroke: var(--paper); stroke-width: 0.8; }

@@ -4,6 +4,7 @@ import ../rules/block { cell_size }
 import ../rules/figures
 import ../rules/game { Game }
 import ../rules/grid { Cell, Placement }
+import ../rules/hints { Hint }
 import ../rules/layout { Standing }
 import ../rules/letter { label }
 import ../rules/piece { Piece }
@@ -14,7 +15,7 @@ import ./stationery { Postmark, Stationery }
 
 type Handle = tab | knob
 
-pub view Board(puzzle: Puzzle, picture: Drawing, edit game: Game) {
+pub view Board(puzzle: Puzzle, picture: Drawing, hint: Hint?, edit game: Game) {
   // The pointer that's dragging.
   var pointer_id: Int? = none
 
@@ -82,6 +83,11 @@ pub view Board(puzzle: Puzzle, picture: Drawing, edit game: Game) {
       </g>
     }
     for cell in layout.clashes(@sheet, @prints) key (cell.x, cell.y) { <Clash cell={cell}/> }
+    if hint is some(shown) {
+      <g class="ink-{@inks[shown.piece]}" key={shown.piece}>
+        <Ghost piece={@sheet.pieces[shown.piece]} placement={shown.placement}/>
+      </g>
+    }
     if @game.is_won() { <Postmark stamp={@sheet.stamp}/> }
     if @selected is some(index) and @places[index] is some(placement) {
       <g class="ink-{@inks[index]}" key={index}>
@@ -141,6 +147,15 @@ view Handles(piece: Piece, placement: Placement, on.press: Handle) {
       <circle class="handle" cx="-3" cy="-3" r="6.5"/>
       <Icon name={icons.rotate_cw} x="-7" y="-7" width="8" height="8" stroke-width="3"/>
     </g>
+  </Placed>
+}
+
+// The outline that a hint draws.
+view Ghost(piece: Piece, placement: Placement) {
+  live block = piece.block(placement.width)
+
+  <Placed block={@block} placement={placement}>
+    <path class="ghost-outline" d={figures.outline(@block.lines)}/>
   </Placed>
 }
 

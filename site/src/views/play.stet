@@ -1,9 +1,10 @@
 // The screen on which a puzzle is played.
-import icons { Drawing }
+import icons { Drawing, Icon }
 import json { Json }
 import storage
 import widgets/shortcuts
 import ../rules/game { Game }
+import ../rules/hints { Hint }
 import ../rules/layout { Layout }
 import ../rules/puzzle { Puzzle }
 import ../rules/wording
@@ -29,6 +30,7 @@ pub view Play(
 ) {
   live saved = storage.slot("layout {name}", Saved {}, on.outside_change: take_up_saved())
   var game = Game(puzzle.sheet, @saved.value.layout)
+  var hint: Hint? = none
   var listener = shortcuts.Listener()
 
   live places = @game.layout
@@ -40,6 +42,8 @@ pub view Play(
     "Everything fits."
   } else if @game.selected is some(index) {
     wording.advice(puzzle.letter, index, @standings[index])
+  } else if @hint is some(hint) {
+    wording.suggestion(hint)
   } else {
     "Pick up a postscript."
   }
@@ -59,6 +63,20 @@ pub view Play(
     on.win()
   }
 
+  // The first press shows where a postscript could go, and the second puts it there.
+  fn help() {
+    @game.deselect()
+    match @hint.take() {
+      some(hint) => @game.arrange(hint.applied_to(puzzle.sheet, @game.layout))
+      none => @hint = hints.hint_for(puzzle, @game.layout)
+    }
+  }
+
+  task retire_hint {
+    restart on @resting_layout
+    if @hint is some(hint) and hint.is_spent(puzzle.sheet, @resting_layout) { @hint = none }
+  }
+
   fn press(event: KeyEvent) {
     usable = tools.commands.filter(it => tools.can_use(@game, it.id))
     tools.use(edit @game, @listener.press(event, usable) else return)
@@ -73,11 +91,18 @@ pub view Play(
         <span class="tally">"{@settled_count} of {@standings.size} in place"</span>
         if @is_won { <div class="ending">children()</div> } else { <p class="tip">{tip}</p> }
       </header>
-      <div class="stage"><Board puzzle={puzzle} picture={picture} game={edit @game}/></div>
+      <div class="stage">
+        <Board puzzle={puzzle} picture={picture} hint={@hint} game={edit @game}/>
+      </div>
       <div class="controls">
         <p role="status">{@status}</p>
         <Shapes game={edit @game}/>
-        <Tools game={edit @game}/>
+        <Tools game={edit @game}>
+          <button disabled={@is_won} on.click={help()}>
+            <Icon name={icons.lightbulb}/>
+            if @hint is none { "Hint" } else { "Place it" }
+          </button>
+        </Tools>
       </div>
       <aside><Slips puzzle={puzzle} standings={@standings} game={edit @game}/></aside>
     </main>

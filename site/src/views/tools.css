@@ -1,7 +1,7 @@
 .tools, .tools > div { display: flex; flex-wrap: wrap; justify-content: center; gap: 0.35rem; }
 .tools { column-gap: 1.25rem; }
-.tools button { padding-inline: 0.65rem; }
-.quiet button:not(:hover) { border-color: transparent; background: none; box-shadow: none; }
+.tools :global(button) { padding-inline: 0.65rem; }
+.quiet :global(button):not(:hover) { border-color: transparent; background: none; box-shadow: none; }
 
 /* This keeps its height when it's empty, so that the sheet doesn't jump as a piece is picked up. */
 .shapes {
@@ -29,7 +29,7 @@
 
 @media (max-width: 52rem) {
   .tools > div { flex: 1 0 100%; }
-  .tools button { flex: 1; gap: 0.25rem; padding-inline: 0.2rem; font-size: 0.82rem; }
+  .tools :global(button) { flex: 1; gap: 0.25rem; padding-inline: 0.2rem; font-size: 0.82rem; }
 }
 
 @media (max-width: 52rem), (hover: none) {

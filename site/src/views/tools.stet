@@ -62,7 +62,8 @@ pub fn use(edit game: Game, tool: Tool) {
   }
 }
 
-pub view Tools(edit game: Game) {
+// The children are more buttons.
+pub view Tools(edit game: Game, children: view()) {
   <div class="tools">
     <div role="group" aria-label="This postscript">
       <ToolButton
@@ -76,6 +77,7 @@ pub view Tools(edit game: Game) {
       <ToolButton game={edit @game} tool={:take_back} label="Take back" icon={icons.eraser}/>
     </div>
     <div role="group" aria-label="The whole letter" class="quiet">
+      children()
       <ToolButton game={edit @game} tool={:undo} label="Undo" icon={icons.undo_2}/>
       <ToolButton game={edit @game} tool={:redo} label="Redo" icon={icons.redo_2}/>
       <ToolButton game={edit @game} tool={:start_over} label="Start over" icon={icons.refresh_ccw}/>

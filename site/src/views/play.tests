@@ -1,0 +1,42 @@
+import test_tabs { css, open_tab, wait }
+import ../app { lie, status, tally }
+
+with test_tabs
+
+test "a hint is shown first, and placed on a second press" {
+  tab = open_tab("/#1")
+  tab.click("Hint")
+  expect status(tab) == "The PS could go in the dotted outline." and lie(tab, 0) is none
+  wait(1s)
+  outline = tab.bounding_box(css(".ghost-outline"))
+
+  tab.click("Place it")
+  wait(1s)
+  expect lie(tab, 0) == "PS: 4 wide, running up, from column 1, row 7"
+  expect tally(tab) == "1 of 2 in place" and tab.count(css(".ghost-outline")) == 0
+  placed = tab.bounding_box(css("#piece-0 .outline"))
+  expect (placed.x - outline.x).abs() < 3.0 and (placed.y - outline.y).abs() < 3.0
+  tab.click("Undo")
+  expect lie(tab, 0) is none
+}
+
+test "a hint goes away when the player finds a place of their own" {
+  tab = open_tab("/#1")
+  tab.click("Hint")
+  tab.click(css("#slip-0"))
+  expect tab.count(css(".ghost-outline")) == 1
+  for key in "left left left left left down down down".words() { tab.press(key) }
+
+  expect tab.count(css(".ghost-outline")) == 0 and tab.is_visible("Hint")
+}
+
+test "hints finish the last letter" {
+  tab = open_tab("/#8")
+  for _ in 0..8 {
+    tab.click("Hint")
+    tab.click("Place it")
+  }
+
+  expect tally(tab) == "8 of 8 in place" and tab.is_disabled("Hint")
+  expect tab.texts(css("nav .posted")) == ["8"] and not tab.is_visible("Next letter")
+}
