@@ -2,8 +2,10 @@
 import router
 import site
 import ./progress
+import ./rules/link
 import ./rules/postbag { episodes }
 import ./views/episode { EpisodeScreen }
+import ./views/received { ReceivedScreen }
 
 const config = site.Config { base: "./" }
 
@@ -12,6 +14,8 @@ view Page() {
 
   if @fragment.to_int() is some(number) and 1 <= number <= episodes.size {
     <EpisodeScreen key={number} number={number}/>
+  } else if @fragment.starts_with(link.prefix) {
+    <ReceivedScreen key={@fragment} fragment={@fragment}/>
   } else {
     <Home/>
   }
