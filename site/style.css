@@ -43,6 +43,17 @@ body {
   .screen:has(.play) { height: 100dvh; min-height: 34rem; overflow: clip; }
 }
 
+/* A sheet is as large as its container allows, and always exactly the shape of its drawing. Its
+   first shadow is a rim of paper, which keeps the writing off the very edge. */
+.sheet {
+  --rim: clamp(3px, 1cqw, 8px);
+  display: block;
+  width: min(100cqw - 2 * var(--rim), (100cqh - 2 * var(--rim)) * var(--ratio), 62rem);
+  overflow: visible;
+  background: var(--paper);
+  box-shadow: 0 0 0 var(--rim) var(--paper), 0 2px 4px var(--rim) #0005, 0 12px 30px var(--rim) #0005;
+}
+
 /* A passage and its postscripts share an ink, for writing, and a wash, for highlighting. */
 .ink-0 { --ink: #1a4fa3; --wash: #8fbcf5; }
 .ink-1 { --ink: #9a4a00; --wash: #f7b463; }

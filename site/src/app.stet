@@ -4,6 +4,7 @@ import site
 import ./progress
 import ./rules/link
 import ./rules/postbag { episodes }
+import ./views/compose { ComposeScreen }
 import ./views/episode { EpisodeScreen }
 import ./views/received { ReceivedScreen }
 
@@ -14,6 +15,8 @@ view Page() {
 
   if @fragment.to_int() is some(number) and 1 <= number <= episodes.size {
     <EpisodeScreen key={number} number={number}/>
+  } else if @fragment == "write" {
+    <ComposeScreen/>
   } else if @fragment.starts_with(link.prefix) {
     <ReceivedScreen key={@fragment} fragment={@fragment}/>
   } else {

@@ -4,6 +4,7 @@ import unicode
 import ./block { cell_size }
 import ./hand
 import ./letter { Letter, Postscript, Subject, label, sentences }
+import ./sheet { Paper, Sheet, write_out }
 
 // The widest that a word may be, in cells. That's about 30 small letters.
 const widest_word = 12
@@ -124,7 +125,7 @@ pub fn Draft.finished(self) -> Letter fails Problem {
   Letter { ..bare, postscripts }
 }
 
-pub fn Draft.without_postscripts(self) -> Letter fails Problem {
+fn Draft.without_postscripts(self) -> Letter fails Problem {
   check_text("The greeting", @greeting, letter.longest_phrase)
   check_text("The letter", @body, letter.longest_body)
   check_text("The closing", @closing, letter.longest_phrase)
@@ -134,6 +135,21 @@ pub fn Draft.without_postscripts(self) -> Letter fails Problem {
   }
 
   Letter { greeting: @greeting, body: @body, closing: @closing, name: @name, postscripts: [] }
+}
+
+const proof_paper = Paper { line_width: 14, top: 2, right: 2, bottom: 2, left: 2 }
+
+// The letter on plain paper, to look at while it's typed. Its pieces only serve to mark passages.
+pub fn Draft.proof_sheet(self) -> Sheet? {
+  bare = @without_postscripts() catch _ { return none }
+  var postscripts = List<Postscript>()
+  for index in 0..@afterthoughts.size {
+    if @subject_of(index) is some(:passage(number)) {
+      postscripts.push(Postscript { text: "", subject: :passage(number) })
+    }
+  }
+
+  write_out(Letter { ..bare, postscripts }, proof_paper)
 }
 
 fn check_text(name: Str, text: Str, longest: Int) fails Problem {

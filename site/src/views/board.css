@@ -1,13 +1,4 @@
-/* The sheet is as large as its container allows, and always exactly the shape of the drawing. */
-#sheet {
-  display: block;
-  width: min(100cqw, 100cqh * var(--ratio), 62rem);
-  overflow: visible;
-  box-shadow: var(--lifted);
-  border-radius: 4px;
-  touch-action: none;
-  user-select: none;
-}
+#sheet { touch-action: none; user-select: none; }
 
 /* Once it all fits, the grid and the outlines fade, and leave just a very full letter. */
 #sheet.posted { --guides: 0; }

@@ -52,6 +52,7 @@ pub view Board(puzzle: Puzzle, picture: Drawing, hint: Hint?, edit game: Game) {
 
   <svg
     id="sheet"
+    class="sheet"
     class.posted={@game.is_won()}
     class.dragging={@game.is_dragging()}
     viewBox="0 0 {@sheet.area.width * cell_size} {@sheet.area.height * cell_size}"
@@ -66,7 +67,8 @@ pub view Board(puzzle: Puzzle, picture: Drawing, hint: Hint?, edit game: Game) {
     on.pointercancel={let_go(event, true)}
   >
     <Stationery
-      puzzle={puzzle}
+      sheet={@sheet}
+      name={puzzle.letter.name}
       picture={picture}
       pointed_at={@selected.map(index => @sheet.pieces[index].subject)}
     />

@@ -36,6 +36,8 @@ pub view EpisodeScreen(number: Int) {
       <a class="button primary" href="#{number + 1}">
         "Next letter"<Icon name={icons.arrow_right}/>
       </a>
+    } else {
+      <a class="button primary" href="#write">"Write one for a friend"</a>
     }
   </Play>
 }

@@ -1,4 +1,5 @@
 // The bar at the top of every screen.
+import icons { Icon }
 import ../progress
 import ../rules/postbag { episodes }
 import ./ink { Scrawl }
@@ -21,5 +22,6 @@ pub view Masthead(current: Int? = none) {
         </a>
       }
     </nav>
+    <a class="button" href="#write"><Icon name={icons.feather}/>"Write your own"</a>
   </header>
 }

@@ -17,6 +17,7 @@ pub view ReceivedScreen(fragment: Str) {
       picture={icons.feather}
     >
       <p>"You found room for every word."</p>
+      <a class="button primary" href="#write">"Write back"</a>
     </Play>
   } else {
     <div class="screen dark">

@@ -4,18 +4,16 @@ import ../rules/block { cell_size }
 import ../rules/figures
 import ../rules/grid { Area, Cell }
 import ../rules/letter { Subject }
-import ../rules/puzzle { Puzzle }
-import ../rules/sheet { signature_percent }
+import ../rules/sheet { Sheet, signature_percent }
 import ./ink { Line, Written }
 
 // The passage that's `pointed_at` is marked more strongly than the others.
-pub view Stationery(puzzle: Puzzle, picture: Drawing, pointed_at: Subject? = none) {
-  live written = puzzle.sheet
-  live subjects = @written.pieces.map(it => it.subject)
+pub view Stationery(sheet: Sheet, name: Str, picture: Drawing, pointed_at: Subject? = none) {
+  live subjects = sheet.pieces.map(it => it.subject)
   live inks = figures.inks(@subjects)
 
-  <Paper area={@written.area}/>
-  for number, cells in @written.passages key number {
+  <Paper area={sheet.area}/>
+  for number, cells in sheet.passages key number {
     ink = @subjects.find(:passage(number)).map(first => @inks[first])
     <g
       class="passage ink-{ink else -1}"
@@ -27,12 +25,12 @@ pub view Stationery(puzzle: Puzzle, picture: Drawing, pointed_at: Subject? = non
     </g>
   }
   <g class="letter">
-    for i, set in @written.writing key i {
+    for i, set in sheet.writing key i {
       <g transform="translate({set.left} {set.line * cell_size})"><Written word={set.word}/></g>
     }
-    <Signature name={puzzle.letter.name} area={@written.signature}/>
+    <Signature name={name} area={sheet.signature}/>
   </g>
-  <Stamp area={@written.stamp} picture={picture}/>
+  <Stamp area={sheet.stamp} picture={picture}/>
 }
 
 view Paper(area: Area) {
