@@ -1,6 +1,7 @@
 // Lists the places where a postscript could go on an otherwise empty sheet, for the solver.
 import ./block { shape_widths }
 import ./grid { Cell, Placement, Turn }
+import ./moves { shifted }
 import ./piece { Piece }
 import ./sheet { Sheet }
 
@@ -42,11 +43,10 @@ fn Mask.shared_count(self, other: Mask) -> Int {
   count
 }
 
-pub data Option { placement: Placement, mask: Mask, area: Int }
+pub data Option { placement: Placement, mask: Mask }
 
 pub fn Option.of(piece: Piece, placement: Placement) -> Option {
-  cells = piece.cells(placement)
-  Option { placement, mask: Mask.of(cells), area: cells.size }
+  Option { placement, mask: Mask.of(piece.cells(placement)) }
 }
 
 // Those that leave the most useful room for the other postscripts come first.
@@ -57,26 +57,26 @@ pub fn options_for(sheet: Sheet, piece: Piece) -> List<Option> {
     :postscript(_) => Mask.of(sheet.area.cells())
   }
 
-  var options = List<Option>()
+  free = Mask.of(sheet.area.cells().filter(cell => not sheet.taken.has(cell)))
+  wanted = Mask.of(commented_cells(sheet)).halo()
+
+  var scored = List<(Int, Option)>()
   for form in forms(piece, max(sheet.area.width, sheet.area.height)) {
     size = grid.bounds(piece.cells(form.placement))
-    for y in 0..=sheet.area.height - size.height {
-      for x in 0..=sheet.area.width - size.width {
-        mask = Mask { top: y, rows: form.mask.rows.map(row => row << x) }
+    for x in 0..=sheet.area.width - size.width {
+      // One mask slides down each column, since making one for every cell took most of the time.
+      var mask = Mask { top: 0, rows: form.mask.rows.map(row => row << x) }, halo = mask.halo()
+      for y in 0..=sheet.area.height - size.height {
+        (mask.top, halo.top) = (y, y - 1)
         if mask.meets(taken) or not mask.meets(reach) { continue }
-        start = form.placement.start.plus(Cell { x, y })
-        options.push(Option {
-          placement: Placement { ..form.placement, start },
-          mask,
-          area: form.area,
-        })
+        option = Option { placement: shifted(form.placement, Cell { x, y }), mask }
+        scored.push((halo.shared_count(free) + 3 * mask.shared_count(wanted), option))
       }
     }
   }
 
-  free = Mask.of(sheet.area.cells().filter(cell => not sheet.taken.has(cell)))
-  wanted = Mask.of(commented_cells(sheet)).halo()
-  options.sorted_by(it => it.mask.halo().shared_count(free) + 3 * it.mask.shared_count(wanted))
+  scored.sort_by(it => it.0)
+  scored.map(it => it.1)
 }
 
 // Each different shape that the piece can take, pushed into the top left corner.

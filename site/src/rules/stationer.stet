@@ -2,9 +2,11 @@
 // long as a layout can still be found.
 import random { Rng }
 import ./block { narrowest }
+import ./grid { Cell }
 import ./hand
 import ./layout { blank_layout }
 import ./letter { Letter }
+import ./moves
 import ./puzzle { Puzzle }
 import ./sheet { Paper, most_columns, write_out }
 import ./solver
@@ -54,14 +56,15 @@ pub fn Hunt.latest(self) -> Puzzle? { @trail.last() }
 pub fn Hunt.best(self) -> Puzzle? { @finished.min_by(it => it.sheet.free_count()) }
 
 pub fn Hunt.step(edit self) {
-  if @trail.last() is some(latest) { return @trim(latest.paper) }
+  if @trail.last() is some(latest) { return @trim(copy latest) }
   paper = @untried.pop() else return
   @trail.push(puzzle_on(@letter, paper) else return)
   @sides = Side.all
 }
 
 // Tries taking a cell off one of the widest margins.
-fn Hunt.trim(edit self, paper: Paper) {
+fn Hunt.trim(edit self, latest: Puzzle) {
+  paper = latest.paper
   @sides.retain(side => margin(paper, side) > 0)
   @rng.shuffle(edit @sides)
   side = @sides.max_by(side => margin(paper, side)) else {
@@ -70,10 +73,19 @@ fn Hunt.trim(edit self, paper: Paper) {
     return
   }
 
-  match puzzle_on(@letter, trimmed(paper, side)) {
+  match after_trim(latest, side) {
     some(puzzle) => @trail.push(puzzle)
     none => @sides.retain(it => it != side)
   }
+}
+
+// While the margins are wide, the same layout usually survives a trim, and that saves a search.
+fn after_trim(puzzle: Puzzle, side: Side) -> Puzzle? {
+  paper = trimmed(puzzle.paper, side)
+  by = Cell { x: paper.left - puzzle.paper.left, y: paper.top - puzzle.paper.top }
+  same_layout = puzzle.solution.map(place => place.map(placement => moves.shifted(placement, by)))
+  if Puzzle.of(puzzle.letter, paper, same_layout) is some(kept) { return kept }
+  puzzle_on(puzzle.letter, paper)
 }
 
 fn puzzle_on(letter: Letter, paper: Paper) -> Puzzle? {
