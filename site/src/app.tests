@@ -124,3 +124,14 @@ test "taking back and starting over can be undone and redone" {
   tab.click("Redo")
   expect lie(tab, 0) is none and tab.is_disabled("Redo")
 }
+
+test "the help explains the keys, which do nothing to the letter behind it" {
+  tab = open_tab("/")
+  tab.click(css("#slip-0"))
+  before = lie(tab, 0)
+  tab.click("How to play")
+  tab.click("Keys")
+  expect tab.is_visible("Make it narrower")
+  press_all(tab, "r q left escape")
+  expect not tab.is_visible("Got it") and lie(tab, 0) == before
+}

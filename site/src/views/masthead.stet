@@ -2,10 +2,13 @@
 import icons { Icon }
 import ../progress
 import ../rules/postbag { episodes }
+import ./help { Help }
 import ./ink { Scrawl }
 
 // `current` is the number of the letter that's open, if it's one of the page's own.
 pub view Masthead(current: Int? = none) {
+  var shows_help = false
+
   <header class="masthead">
     <h1><Scrawl text="Room for a Postscript"/></h1>
     <nav aria-label="Letters">
@@ -22,6 +25,14 @@ pub view Masthead(current: Int? = none) {
         </a>
       }
     </nav>
-    <a class="button" href="#write"><Icon name={icons.feather}/>"Write your own"</a>
+    <div class="extras">
+      <button class="ghost icon" aria-label="How to play" on.click={@shows_help = true}>
+        <Icon name={icons.circle_question_mark}/>
+      </button>
+      <a class="button" href="#write" aria-label="Write your own">
+        <Icon name={icons.feather}/><span>"Write" <span class="wide-only">" your own"</span></span>
+      </a>
+    </div>
   </header>
+  if @shows_help { <Help on.close={@shows_help = false}/> }
 }
