@@ -35,6 +35,7 @@ body {
   display: flex;
   flex-direction: column;
   min-height: 100dvh;
+  overflow-x: clip;
   background: none;
   color: var(--foreground);
 }

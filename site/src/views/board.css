@@ -26,6 +26,11 @@
 #tab.sideways { cursor: ns-resize; }
 #knob { cursor: pointer; }
 
+/* A finger needs larger handles. */
+@media (max-width: 52rem), (pointer: coarse) {
+  #tab, #knob { scale: 1.4; }
+}
+
 @media (prefers-reduced-motion: no-preference) {
   .tab { transition: transform var(--glide, 0.18s) ease-out; }
 }

@@ -3,10 +3,11 @@
   flex: 1;
   grid-template:
     "stage heading" auto
+    "stage ending" auto
     "stage slips" minmax(0, 1fr)
     "controls slips" auto
     / minmax(0, 1fr) 22rem;
-  gap: 0.5rem 2rem;
+  gap: 0.3rem 2rem;
   min-height: 0;
   padding: 0.5rem 1.5rem 1rem;
 }
@@ -24,7 +25,7 @@ h2 { margin: 0; font-size: 1.25rem; }
 .tally { color: var(--primary-text); font-size: 0.88rem; }
 .tip { flex-basis: 100%; margin: 0; color: var(--faint); font-size: 0.9rem; line-height: 1.35; }
 
-.ending { display: grid; flex-basis: 100%; gap: 0.9rem; margin: 0.5rem 0; }
+.ending { display: grid; grid-area: ending; gap: 0.9rem; margin: 0.5rem 0; }
 
 @media (prefers-reduced-motion: no-preference) {
   .ending { animation: arrive 0.5s 0.6s ease-out backwards; }
@@ -53,16 +54,17 @@ h2 { margin: 0; font-size: 1.25rem; }
   white-space: nowrap;
 }
 
-aside { grid-area: slips; margin: 0 -0.5rem; padding: 0.35rem 0.5rem; overflow-y: auto; }
+aside { grid-area: slips; margin: 0 -0.5rem; padding: 0.65rem 0.5rem 0.35rem; overflow-y: auto; }
 
 @media (max-width: 52rem) {
   .play {
-    grid-template: "heading" "stage" "slips" "controls" / minmax(0, 1fr);
+    /* The ending goes below the sheet, which mustn't move under a finger when that comes or goes. */
+    grid-template: "heading" "stage" "ending" "slips" "controls" / minmax(0, 1fr);
     align-content: start;
     padding: 0.25rem 0.75rem 1rem;
   }
 
-  .stage { container-type: inline-size; }
+  .stage { margin-top: 0.5rem; container-type: inline-size; }
   aside { margin: 0; padding: 0; overflow: visible; }
   [role="status"] { height: 2.6em; font-size: 0.9rem; line-height: 1.3; white-space: normal; }
 }

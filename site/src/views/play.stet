@@ -89,11 +89,13 @@ pub view Play(
       <header>
         <h2><Scrawl text={title}/></h2>
         <span class="tally">"{@settled_count} of {@standings.size} in place"</span>
-        if @is_won { <div class="ending">children()</div> } else { <p class="tip">{tip}</p> }
+        <p class="tip">{tip}</p>
       </header>
+      <p class="sr-only">"The letter reads: {puzzle.letter.passages().join(" ")}"</p>
       <div class="stage">
         <Board puzzle={puzzle} picture={picture} hint={@hint} game={edit @game}/>
       </div>
+      if @is_won { <div class="ending">children()</div> }
       <div class="controls">
         <p role="status">{@status}</p>
         <Shapes game={edit @game}/>

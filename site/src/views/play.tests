@@ -1,5 +1,5 @@
 import test_tabs { css, open_tab, wait }
-import ../app { lie, status, tally }
+import ../app { lie, solve_first_letter, status, tally }
 
 with test_tabs
 
@@ -39,4 +39,17 @@ test "hints finish the last letter" {
 
   expect tally(tab) == "8 of 8 in place" and tab.is_disabled("Hint")
   expect tab.texts(css("nav .posted")) == ["8"] and not tab.is_visible("Next letter")
+}
+
+test "on a phone nothing overflows, and the sheet stays still when it's finished" {
+  tab = open_tab("/#1")
+  tab.resize(360, 740)
+  before = tab.bounding_box(css("#sheet"))
+  solve_first_letter(tab)
+  wait(2s)
+  expect tab.is_visible("Next letter") and tab.bounding_box(css("#sheet")) == before
+  expect before.x >= 0.0 and before.x + before.width <= 360.0
+  expect not tab.overflows_horizontally(css(".screen"))
+  tab.click("Write your own")
+  expect not tab.overflows_horizontally(css(".screen"))
 }

@@ -58,8 +58,8 @@
 }
 
 .postmark { fill: none; stroke: #14161f; stroke-width: 1.1; opacity: 0.85; pointer-events: none; }
-.postmark circle:first-child { fill: var(--paper); fill-opacity: 0.55; }
-.postmark text { fill: #14161f; stroke: none; font: bold 8.5px Georgia, serif; text-anchor: middle; }
+.postmark circle:first-child { fill: var(--paper); fill-opacity: 0.8; }
+.postmark text { fill: #14161f; stroke: none; font: bold 7.5px Georgia, serif; text-anchor: middle; }
 
 @media (prefers-reduced-motion: no-preference) {
   .postmark { animation: thump 0.3s 0.3s ease-in backwards; }

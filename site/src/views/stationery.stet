@@ -75,12 +75,12 @@ view Stamp(area: Area, picture: Drawing) {
 
 // The mark that cancels the stamp.
 pub view Postmark(stamp: Area) {
-  <g transform="translate({stamp.x * cell_size + 26} {stamp.y * cell_size + 44}) rotate(-14)">
+  <g transform="translate({stamp.x * cell_size + 22} {stamp.y * cell_size + 48}) rotate(-14)">
     <g class="postmark" role="img" aria-label="Postmark">
-      <circle r="23"/>
       <circle r="20"/>
-      for y in [-12, -4, 4, 12] { <path d="M25 {y}q5 -4 10 0t10 0t10 0"/> }
-      <text y="3">"POSTED"</text>
+      <circle r="17.5"/>
+      for y in [-10, -3, 4, 11] { <path d="M22 {y}q4.5 -4 9 0t9 0t9 0"/> }
+      <text y="2.5">"POSTED"</text>
     </g>
   </g>
 }

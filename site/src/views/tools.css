@@ -1,7 +1,7 @@
 .tools, .tools > div { display: flex; flex-wrap: wrap; justify-content: center; gap: 0.35rem; }
 .tools { column-gap: 1.25rem; }
 .tools :global(button) { padding-inline: 0.65rem; }
-.quiet :global(button):not(:hover) { border-color: transparent; background: none; box-shadow: none; }
+.quiet :global(button):is(:not(:hover), :disabled) { border-color: transparent; background: none; box-shadow: none; }
 
 /* This keeps its height when it's empty, so that the sheet doesn't jump as a piece is picked up. */
 .shapes {
