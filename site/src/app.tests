@@ -135,3 +135,10 @@ test "the help explains the keys, which do nothing to the letter behind it" {
   press_all(tab, "r q left escape")
   expect not tab.is_visible("Got it") and lie(tab, 0) == before
 }
+
+test "nothing that's pressed or typed breaks the page" {
+  set_time_limit(180s)
+  tab = open_tab(each("/#3", "/#8", "/#write"))
+  tab.run_random_steps(60)
+  expect tab.texts(css("h1")) == ["Room for a Postscript"]
+}

@@ -14,9 +14,8 @@ pub fn Point.cell(self) -> Cell { Cell { x: whole(@x.floor()), y: whole(@y.floor
 // A pointer can be any distance away, and a piece only needs to follow it out of sight.
 fn whole(cells: F64) -> Int { cells.to_int_clamped(-200, 200) }
 
-// A piece is held by its body, to carry it, or by the tab at the end of its first line, to reshape
-// it.
-pub type Hold = body | tab
+// A piece is carried by its body or from its slip, and reshaped by the tab at the end of its lines.
+pub type Hold = body | slip | tab
 
 // A drag in progress. The piece was at `anchor` when the pointer was at `from`.
 data Grip { hold: Hold, from: Point, pointer: Point, anchor: Placement, before: Layout }
@@ -142,27 +141,23 @@ fn Game.put(edit self, placement: Placement) {
   @arrange(layout)
 }
 
-// Begins dragging a postscript that's on the paper.
+// Begins a drag. A postscript that's taken from its slip comes to the pointer from wherever it was.
 pub fn Game.grab(edit self, index: Int, hold: Hold, pointer: Point) {
   @cancel_drag()
-  @begin_drag(index, hold, pointer, @layout[index] else return)
-}
+  anchor = if hold == :slip {
+    moves.centered_on(@sheet.pieces[index], @sheet.area, pointer.cell())
+  } else {
+    @layout[index] else return
+  }
 
-// Begins dragging a postscript from its slip, so it comes to the pointer from wherever it was.
-pub fn Game.fetch(edit self, index: Int, pointer: Point) {
-  @cancel_drag()
-  @begin_drag(
-    index,
-    :body,
-    pointer,
-    moves.centered_on(@sheet.pieces[index], @sheet.area, pointer.cell()),
-  )
-}
-
-fn Game.begin_drag(edit self, index: Int, hold: Hold, pointer: Point, anchor: Placement) {
   @grip = Grip { hold, from: pointer, pointer, anchor, before: @layout }
   @selected = index
   @layout[index] = anchor
+}
+
+// Whether a postscript is being carried about the desk, away from the paper.
+pub fn Game.is_adrift(self) -> Bool {
+  @grip is some(grip) and grip.hold != :tab and not grip.is_over(@sheet)
 }
 
 pub fn Game.drag_to(edit self, pointer: Point) {
@@ -192,11 +187,14 @@ fn Grip.is_over(self, sheet: Sheet) -> Bool {
     and -1.0 <= @pointer.y <= F64(sheet.area.height + 1)
 }
 
-// Ends a drag, as one step. A postscript that's been carried off the paper goes back to the desk.
+// Ends a drag, as one step. A postscript that's been carried off the paper goes back to the desk,
+// but a drag from a slip that misses the paper changes nothing.
 pub fn Game.release(edit self) {
   grip = @grip else return
   (_, placement) = @in_hand() else return
-  if grip.hold == :body and not grip.is_over(@sheet) { return @take_back() }
+  if @is_adrift() {
+    return if grip.hold == :slip { @cancel_drag() } else { @take_back() }
+  }
 
   @layout = grip.before
   @grip = none

@@ -45,6 +45,14 @@ test "a postscript that's carried off the paper goes back to the desk" {
   expect game.layout == [none, none] and game.selected is none
 }
 
+test "a shaky press on a slip doesn't take its postscript off the paper" {
+  var game = begun()
+  game.grab(0, :slip, point(20.0, 3.0))
+  expect game.is_adrift()
+  game.release()
+  expect game.layout == begun().layout and not game.can_undo()
+}
+
 test "the tab is pulled along the line, whichever way that runs" {
   var game = Game(small_sheet(), [at(1, 7, 6, :upward), none])
   game.grab(0, :tab, point(1.5, 2.0))
@@ -71,7 +79,6 @@ type Index = Int where 0 <= it <= 1
 type Step =
   | pick(Index)
   | grab(Index, Hold, i8, i8)
-  | fetch(Index, i8, i8)
   | drag(i8, i8)
   | release
   | cancel
@@ -87,7 +94,6 @@ fn Game.take_step(edit self, step: Step) {
   match step {
     :pick(index) => @pick(index)
     :grab(index, hold, x, y) => @grab(index, hold, point(F64(x), F64(y)))
-    :fetch(index, x, y) => @fetch(index, point(F64(x), F64(y)))
     :drag(x, y) => @drag_to(point(F64(x), F64(y)))
     :release => @release()
     :cancel => @cancel_drag()

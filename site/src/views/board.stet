@@ -84,7 +84,9 @@ pub view Board(puzzle: Puzzle, picture: Drawing, hint: Hint?, edit game: Game) {
         />
       </g>
     }
-    for cell in layout.clashes(@sheet, @prints) key (cell.x, cell.y) { <Clash cell={cell}/> }
+    if not @game.is_adrift() {
+      for cell in layout.clashes(@sheet, @prints) key (cell.x, cell.y) { <Clash cell={cell}/> }
+    }
     if hint is some(shown) {
       <g class="ink-{@inks[shown.piece]}" key={shown.piece}>
         <Ghost piece={@sheet.pieces[shown.piece]} placement={shown.placement}/>

@@ -40,6 +40,8 @@ pub view Play(
   live is_won = @game.is_won()
   live status = if @is_won {
     "Everything fits."
+  } else if @game.is_adrift() {
+    "Bring it over the paper to put it down."
   } else if @game.selected is some(index) {
     wording.advice(puzzle.letter, index, @standings[index])
   } else if @hint is some(hint) {

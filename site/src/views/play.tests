@@ -53,3 +53,31 @@ test "on a phone nothing overflows, and the sheet stays still when it's finished
   tab.click("Write your own")
   expect not tab.overflows_horizontally(css(".screen"))
 }
+
+// The rules say which cells a postscript has. This checks that it's drawn on those very cells.
+test "a postscript is drawn where the page says that it is, at every turn" {
+  tab = open_tab("/#1")
+  tab.click(css("#slip-0"))
+
+  // It starts as 6 cells by 4 from the cell (5, 3), and turns about its middle.
+  for (x, y, width, height) in [(5, 3, 6, 4), (6, 2, 4, 6), (5, 3, 6, 4), (6, 2, 4, 6)] {
+    wait(1s)
+    (sheet, drawn) = (tab.bounding_box(css("#sheet")), tab.bounding_box(css("#piece-0 .outline")))
+    pixels = [drawn.x - sheet.x, drawn.y - sheet.y, drawn.width, drawn.height]
+    expect pixels.map(it => (it * 15.0 / sheet.width).round())
+      == [x, y, width, height].map(it => F64(it))
+    tab.click("Turn")
+  }
+}
+
+test "a postscript has the ink of what it comments on" {
+  tab = open_tab("/#3")
+  for (ink, passage, slips) in [(0, "1", 2), (1, "2", 1), (2, "3", 1)] {
+    expect tab.attribute(css(".passage.ink-{ink}"), "data-passage") == passage
+    expect tab.count(css(".slips > .ink-{ink}")) == slips
+  }
+
+  tab.click(css("#slip-1"))
+  expect tab.attribute(css(".pointed-at"), "data-passage") == "2"
+  expect tab.count(css(".ink-1 > #piece-1")) == 1
+}

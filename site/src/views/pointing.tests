@@ -40,6 +40,7 @@ test "a drag from a slip that never reaches the paper puts nothing down" {
   tab.point_at(css("#slip-0"), 200.0, 30.0)
   tab.pointer_down()
   tab.point_at(css("#slip-0"), 150.0, 30.0)
+  expect status(tab) == "Bring it over the paper to put it down." and tab.count(css(".clash")) == 0
   tab.pointer_up()
   expect lie(tab, 0) is none and tab.is_disabled("Undo")
   tab.click(css("#slip-0"))

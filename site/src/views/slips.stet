@@ -53,7 +53,7 @@ view Slip(puzzle: Puzzle, index: Int, standing: Standing, edit game: Game) {
       @game.drag_to(point)
     } else if (event.client_x - start.x).hypot(event.client_y - start.y) > drag_threshold {
       @was_dragged = true
-      @game.fetch(index, point)
+      @game.grab(index, :slip, point)
     }
   }
 
