@@ -137,7 +137,7 @@ fn Draft.without_postscripts(self) -> Letter fails Problem {
   Letter { greeting: @greeting, body: @body, closing: @closing, name: @name, postscripts: [] }
 }
 
-const proof_paper = Paper { line_width: 14, top: 2, right: 2, bottom: 2, left: 2 }
+const proof_paper = Paper { line_width: 16, top: 2, right: 2, bottom: 2, left: 2 }
 
 // The letter on plain paper, to look at while it's typed. Its pieces only serve to mark passages.
 pub fn Draft.proof_sheet(self) -> Sheet? {
@@ -158,11 +158,28 @@ fn check_text(name: Str, text: Str, longest: Int) fails Problem {
     fail Problem { message: "{name} is {excess.with_noun("character", "characters")} too long." }
   }
 
-  if hand.words(text).first_where(word => word.width > widest_word * cell_size) is some(word) {
+  words = hand.words(text)
+  for i in 1..words.size {
+    if is_right_to_left(words[i - 1].text) and is_right_to_left(words[i].text) {
+      fail Problem {
+        message: "{name} would come out backward. This pen only writes from left to right.",
+      }
+    }
+  }
+
+  if words.first_where(word => word.width > widest_word * cell_size) is some(word) {
     fail Problem {
       message: "“{word.text}” is too long to fit, and a word is never split or shrunk.",
     }
   }
+}
+
+fn is_right_to_left(word: Str) -> Bool {
+  for character in word.chars {
+    if unicode.script(character) is :hebrew | :arabic | :syriac | :thaana | :nko { return true }
+  }
+
+  false
 }
 
 // What the form starts with, to show how it works.

@@ -66,6 +66,12 @@ test "each problem is named" {
   expect problem(Draft { ..example, greeting: "m".repeat(21) }).ends_with("never split or shrunk.")
 }
 
+test "words that would be read in the wrong order are refused" {
+  expect problem(Draft { ..example, greeting: "שלום Sam," }) == "none"
+  expect problem(Draft { ..example, greeting: "שלום לך" })
+    .starts_with("The greeting would come out backward.")
+}
+
 test "any draft is either a letter with all its subjects, or has a problem" (draft: Draft) {
   finished = draft.finished() catch _ { return }
   expect finished.has_every_subject()
