@@ -15,6 +15,9 @@ pub fn Piece.block(self, width: Int) -> Block {
 
 // The cells of the paper that the piece covers.
 pub fn Piece.cells(self, placement: Placement) -> List<Cell> {
+  // Every cell of the block's shape is among them, so no word escapes being judged.
+  claim every cell in grid.shape(@block(placement.width)) { result.has(placement.locate(cell)) }
+
   grid.shape(@block(placement.width)).map(cell => placement.locate(cell))
 }
 

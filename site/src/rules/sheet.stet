@@ -98,6 +98,14 @@ fn Pen.sign_off(edit self, closing: Str, name: Str) -> (List<Cell>, Area) {
 // Returns none if the letter doesn't suit this paper: the sheet would be too large, a word is wider
 // than a line, or the stamp would cover some of the writing.
 pub fn write_out(letter: Letter, paper: Paper) -> Sheet? {
+  // Each postscript becomes a piece, with all its words and its own subject.
+  claim if result is some(written) {
+    written.pieces.size == letter.postscripts.size and every i in 0..written.pieces.size {
+      written.pieces[i].words == letter.postscript_words(i)
+        and written.pieces[i].subject == letter.postscripts[i].subject
+    }
+  }
+
   if not letter.has_every_subject() { return none }
 
   right = paper.left + paper.line_width
