@@ -10,3 +10,4 @@ test "a run ends at a gap or at the end of a row" {
 }
 
 expect inks([:passage(3), :passage(1), :postscript(0), :passage(1), :passage(2)]) == [0, 1, 0, 1, 2]
+expect inks([:passage(3), :passage(1), :postscript(1)]) == [0, 1, 1]

@@ -1,4 +1,4 @@
-import test_tabs { css, open_tab, wait }
+import test_tabs { BoundingBox, BrowserTab, css, open_tab, wait }
 import ../app { lie, solve_first_letter, status, tally }
 
 with test_tabs
@@ -54,18 +54,44 @@ test "on a phone nothing overflows, and the sheet stays still when it's finished
   expect not tab.overflows_horizontally(css(".screen"))
 }
 
-// The rules say which cells a postscript has. This checks that it's drawn on those very cells.
-test "a postscript is drawn where the page says that it is, at every turn" {
+// The cells of the first letter's sheet that a drawing covers, as its column, row, width and
+// height.
+fn cells_under(tab: BrowserTab, drawn: BoundingBox) -> List<F64> {
+  sheet = tab.bounding_box(css("#sheet"))
+  [drawn.x - sheet.x, drawn.y - sheet.y, drawn.width, drawn.height].map(
+    it => (it * 15.0 / sheet.width).round()
+  )
+}
+
+// The cell that the middle of a word is drawn in.
+fn cell_of(tab: BrowserTab, within: Str, word: Str) -> (F64, F64) {
+  sheet = tab.bounding_box(css("#sheet"))
+  drawn = tab.bounding_box(css("{within} [data-word='{word}']"))
+  (x, y) = (drawn.x + drawn.width / 2.0 - sheet.x, drawn.y + drawn.height / 2.0 - sheet.y)
+  ((x * 15.0 / sheet.width).floor(), (y * 15.0 / sheet.width).floor())
+}
+
+test "the letter and its marked passages are drawn on their own cells" {
+  tab = open_tab("/#1")
+  expect cell_of(tab, ".letter", "Dear") == (3.0, 2.0)
+  expect cell_of(tab, ".letter", "Do") == (6.0, 4.0)
+  marks = tab.bounding_boxes(css("[data-passage='1'] rect")).map(it => cells_under(tab, it))
+  expect marks == [[3.0, 3.0, 10.0, 1.0], [3.0, 4.0, 3.0, 1.0]]
+}
+
+// It starts as 6 cells by 4 from the cell (5, 3). "PS" begins its first line, and "goat." its last.
+test "a postscript and its words are drawn on their own cells, at every turn" {
   tab = open_tab("/#1")
   tab.click(css("#slip-0"))
-
-  // It starts as 6 cells by 4 from the cell (5, 3), and turns about its middle.
-  for (x, y, width, height) in [(5, 3, 6, 4), (6, 2, 4, 6), (5, 3, 6, 4), (6, 2, 4, 6)] {
+  for (area, first, last) in [
+    ([5.0, 3.0, 6.0, 4.0], (5.0, 3.0), (5.0, 6.0)),
+    ([6.0, 2.0, 4.0, 6.0], (9.0, 2.0), (6.0, 2.0)),
+    ([5.0, 3.0, 6.0, 4.0], (10.0, 6.0), (10.0, 3.0)),
+    ([6.0, 2.0, 4.0, 6.0], (6.0, 7.0), (9.0, 7.0)),
+  ] {
     wait(1s)
-    (sheet, drawn) = (tab.bounding_box(css("#sheet")), tab.bounding_box(css("#piece-0 .outline")))
-    pixels = [drawn.x - sheet.x, drawn.y - sheet.y, drawn.width, drawn.height]
-    expect pixels.map(it => (it * 15.0 / sheet.width).round())
-      == [x, y, width, height].map(it => F64(it))
+    expect cells_under(tab, tab.bounding_box(css("#piece-0 .outline"))) == area
+    expect cell_of(tab, "#piece-0", "PS") == first and cell_of(tab, "#piece-0", "goat.") == last
     tab.click("Turn")
   }
 }
