@@ -13,6 +13,7 @@ pub data Episode {
   paper: Paper,
   solution: Layout,
   reply: Text,
+  reply_from: Text = "Aunt Win",
 }
 
 pub fn Episode.puzzle(self) -> Puzzle {
@@ -226,6 +227,7 @@ pub const episodes: List<Episode> = [
       at(14, 5, 8, :upside_down),
     ],
     reply: "I know. The paint was still wet. Do not get on that train.",
+    reply_from: "Tom",
   },
   Episode {
     title: "No News",

@@ -29,7 +29,7 @@ pub view EpisodeScreen(number: Int) {
     on.win={progress.mark_posted(number)}
   >
     <blockquote class="telegram">
-      <small>"Telegram from Aunt Win"</small>
+      <small>"Telegram from {@episode.reply_from}"</small>
       <p>{@episode.reply.replace(".", " stop").upper_ascii()}</p>
     </blockquote>
     if number < episodes.size {

@@ -60,3 +60,14 @@ test "a damaged save leaves the postscripts on the desk" {
   tab.reload()
   expect tab.texts(css(".slip.waiting .about")).size == 2
 }
+
+test "the letter to Tom is answered by Tom" {
+  tab = open_tab("/#7")
+  for _ in 0..7 {
+    tab.click("Hint")
+    tab.click("Place it")
+  }
+
+  wait(2s)
+  expect tab.texts(css(".telegram small")).map(it => it.lower_ascii()) == ["telegram from tom"]
+}
