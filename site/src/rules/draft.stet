@@ -140,8 +140,8 @@ fn Draft.without_postscripts(self) -> Letter fails Problem {
 const proof_paper = Paper { line_width: 16, top: 2, right: 2, bottom: 2, left: 2 }
 
 // The letter on plain paper, to look at while it's typed. Its pieces only serve to mark passages.
-pub fn Draft.proof_sheet(self) -> Sheet? {
-  bare = @without_postscripts() catch _ { return none }
+pub fn Draft.proof_sheet(self) -> Sheet fails Problem {
+  bare = @without_postscripts()
   var postscripts = List<Postscript>()
   for index in 0..@afterthoughts.size {
     if @subject_of(index) is some(:passage(number)) {
@@ -150,6 +150,7 @@ pub fn Draft.proof_sheet(self) -> Sheet? {
   }
 
   write_out(Letter { ..bare, postscripts }, proof_paper)
+    else fail Problem { message: "Part of this letter is too long for the paper." }
 }
 
 fn check_text(name: Str, text: Str, longest: Int) fails Problem {

@@ -36,6 +36,7 @@ pub view ComposeScreen() {
         </header>
         <LetterFields/>
         <PostscriptFields/>
+        if writing.stage is :refused(message) { <p class="alert danger" role="alert">{message}</p> }
         <div class="finish">
           <div class="segmented" role="group" aria-label="Margins">
             for squeeze in Squeeze.all {
@@ -55,7 +56,6 @@ pub view ComposeScreen() {
             if writing.stage is :found(_) { "Find another" } else { "Find a layout" }
           </button>
         </div>
-        if writing.stage is :refused(message) { <p class="alert danger" role="alert">{message}</p> }
       </form>
       <Outcome/>
     </main>

@@ -104,7 +104,7 @@ test "the preview marks the passages that have postscripts, and the room left is
   expect tab.texts(css(".caption small")) == ["476 left"]
   tab.paste("Letter", " Oh.".repeat(120))
   expect tab.texts(css(".caption small")) == ["4 too many"]
-  expect tab.is_visible("Part of this letter is too long for the paper.")
+  expect tab.is_visible("The letter is 4 characters too long.")
 }
 
 test "the offer is still there after trying the puzzle, and the draft after a reload" {

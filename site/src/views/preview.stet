@@ -8,14 +8,17 @@ import ../rules/sheet { Sheet }
 import ./piece_view { BlockView, Placed }
 import ./stationery { Stationery }
 
+type Proof = ready(Sheet) | spoiled(Text)
+
+fn proof_of(typed: Draft) -> Proof {
+  :ready(typed.proof_sheet() catch problem { return :spoiled(problem.message) })
+}
+
 // The letter so far, with the passages that have postscripts marked.
 pub view DraftPreview(typed: Draft) {
-  live proof = typed.proof_sheet()
-
-  if @proof is some(written) {
-    <Picture sheet={written} name={typed.name} aria-label="Your letter so far"/>
-  } else {
-    <div class="frame"><p>"Part of this letter is too long for the paper."</p></div>
+  match proof_of(typed) {
+    :ready(written) => <Picture sheet={written} name={typed.name} aria-label="Your letter so far"/>
+    :spoiled(why) => <div class="frame"><p>{why}</p></div>
   }
 }
 
