@@ -1,3 +1,71 @@
 # Room for a Postscript
 
-A puzzle about fitting afterthoughts into the margins of a letter. SPEC.md has the brief.
+The letter is finished, but its writer keeps thinking of more to say. This is a puzzle in which you
+squeeze every afterthought into the margins, each touching the passage that it comments on.
+
+- **Play** eight letters from Hattie, who is minding her aunt's house and its goat. Drag a postscript
+  onto the paper, pull its tab to wrap its words into another shape, and press its knob to turn it.
+  Buttons and keys do the same jobs, and the page's help lists them. Hint shows a place for one
+  postscript, and a second press puts it there.
+- **Write your own** letter, and the page trims its margins for as long as it can still find a
+  layout. You then get a link to send. The whole letter is in the link, and so is a solution.
+
+Your layouts and your draft are kept in the browser. There's no server.
+
+    stet run --watch    # serves it at http://127.0.0.1:8080
+    stet test           # needs Node 22.15 or later, and Chromium
+    stet prove
+    stet release        # writes the site to site/dist, which works from any folder of a static host
+
+It's written in Stet, whose pages are experimental. It has only been tried in Chromium.
+
+## The rules that it keeps
+
+**Every postscript keeps all its words in order, and a word is never split or shrunk.** It's proved
+that each postscript's words become a piece, that wrapping keeps each one whole, in its turn and at
+its full width, and that no word pokes out of the piece's cells. Cutting typed text into words,
+measuring them and drawing them are only tested.
+
+**The same width always gives the same shape.** It's proved that a width leaves just one place for
+each word, and that moving or turning a piece never stretches or mirrors it. The page draws its own
+handwriting and measures it in whole numbers, so no font or browser has a say in a shape.
+
+**A typed letter is offered as a puzzle only once a fitting layout has been found.** Playing and
+sharing both need a `Puzzle`, and it's proved that every `Puzzle` holds a layout that fits its
+letter. That rule is checked on every call that makes one, whether the layout comes from the search
+or from a link. The search itself is only tested, and it can give up on a letter that has a layout.
+That an edit withdraws the link is only tested too.
+
+**A letter is finished just when everything fits.** It's proved that a game is won exactly when
+nothing is being dragged and every postscript is on the paper, clear of the letter's cells and of
+the others, and sharing an edge with what it's about. Working out which cells the writing, the
+signature and the stamp take is only tested.
+
+Dragging, undo, hints, saving, links and all that the page shows are only tested.
+
+## Where the brief was silent
+
+- A passage is a sentence, the greeting, or the closing with the name. A postscript may also comment
+  on an earlier one, and then has to touch that.
+- Meeting at a corner isn't touching.
+- A postscript can be put down on top of something while you think. It just doesn't count there.
+- Its label, from PS to P⁸S, is its first word and takes up room.
+- A typed letter can have 500 characters in 12 paragraphs, and 8 postscripts of 120 characters. A
+  word can be about 30 letters long. The largest took 9 seconds to fit at its most cramped.
+- The pen knows the English alphabet and the common accents. Any other word is set in type, at a
+  fixed width for each character. Lines run from left to right, so a phrase in Hebrew or Arabic is
+  refused, and Chinese or Japanese needs spaces to wrap at.
+
+## The code
+
+site/src/rules has the rules, with no vars or views. `block`, `piece`, `layout` and `puzzle` have
+the main claims, `solver` and `stationer` find layouts and paper, and `postbag` has Hattie's letters.
+site/src/views draws them. Changing a width in `alphabet` changes every shape, so Hattie's solutions
+would have to be found again, and old links might no longer open.
+
+The page uses Stet's look, icons, dialog, shortcuts and extra/undo. It leaves these parts:
+
+- extra/sortable orders lists, and these pieces go anywhere on a grid.
+- extra/zoomable and extra/gestures pan by dragging, and here a drag has to move a postscript.
+- A combobox would add little to a plain select, which has only a few passages to choose from.
+- Tooltips and toasts aren't needed, since the keys are on their buttons and there's a status line.
