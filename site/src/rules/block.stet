@@ -67,8 +67,6 @@ pub fn wrap(words: [Word], width: Int) -> Block {
       last.line == lines.size - 1 and left == last.left + last.word.width
     }
 
-    invariant if lines.last() is some(length) { length == cells_for(left) }
-
     if lines.is_empty() or left + word.width > width * cell_size {
       lines.push(0)
       left = 0

@@ -76,11 +76,7 @@ fn row(y: Int, length: Int) -> List<Cell> {
   claim every cell: Cell { result.has(cell) == (cell.y == y and 0 <= cell.x < length) }
 
   var cells = List<Cell>()
-  for x in 0..length {
-    invariant every cell: Cell { cells.has(cell) == (cell.y == y and 0 <= cell.x < x) }
-
-    cells.push(Cell { x, y })
-  }
+  for x in 0..length { cells.push(Cell { x, y }) }
 
   cells
 }
@@ -92,13 +88,7 @@ pub fn shape(block: Block) -> List<Cell> {
   }
 
   var cells = List<Cell>()
-  for y, length in block.lines {
-    invariant every cell: Cell {
-      cells.has(cell) == (0 <= cell.y < y and 0 <= cell.x < block.lines[cell.y])
-    }
-
-    cells.append(row(y, length))
-  }
+  for y, length in block.lines { cells.append(row(y, length)) }
 
   cells
 }
