@@ -24,7 +24,7 @@ It's written in Stet, whose pages are experimental. It has only been tried in Ch
 **Every postscript keeps all its words in order, and a word is never split or shrunk.** It's proved
 that each postscript's words become a piece, that wrapping keeps each one whole, in its turn and at
 its full width, and that no word pokes out of the piece's cells. Cutting typed text into words,
-measuring them and drawing them are only tested.
+adding the label, measuring the words and drawing them are only tested.
 
 **The same width always gives the same shape.** It's proved that a width leaves just one place for
 each word, and that moving or turning a piece never stretches or mirrors it. The page draws its own
