@@ -8,6 +8,18 @@ test "a sealed puzzle opens as the same puzzle" {
   expect unseal(seal(puzzle)) == puzzle
 }
 
+// Written out, since a link that's sealed afresh would follow any change to the rules.
+const sent_link = "letter-1-eyJsZXR0ZXIiOnsiZ3JlZXRpbmciOiJEZWFyIEJvLCIsImJvZHkiOiJXZSBsZWZ0IGF0IDYgYS5tLiBUaGUgdHJhaW4gd2FzIGxhdGUuIHNvIHdhcyBpLiIsImNsb3NpbmciOiIiLCJuYW1lIjoiSm8iLCJwb3N0c2NyaXB0cyI6W3sidGV4dCI6IlZlcnkuIiwic3ViamVjdCI6eyJwYXNzYWdlIjoyfX1dfSwicGFwZXIiOnsibGluZV93aWR0aCI6MTMsInRvcCI6MiwicmlnaHQiOjAsImJvdHRvbSI6MSwibGVmdCI6MSwiZ2FwIjowfSwic29sdXRpb24iOlt7IndpZHRoIjozLCJ0dXJuIjoidXByaWdodCIsInN0YXJ0Ijp7IngiOjUsInkiOjJ9fV19"
+
+test "a link that's already been sent opens as the same puzzle" {
+  puzzle = unseal(sent_link) else panic("it opens")
+  expect puzzle.letter.passages()
+    == ["Dear Bo,", "We left at 6 a.m.", "The train was late.", "so was i.", "Jo"]
+  expect puzzle.sheet.passages.map(it => it.size) == [3, 6, 7, 3, 4]
+  expect puzzle.sheet.pieces.map(it => it.subject) == [:passage(2)]
+  expect seal(puzzle) == sent_link
+}
+
 test "any script survives the post" {
   letter = Letter { ..small_letter(), body: "Коза 🐐 ate \"my\" chapeau? Déjà vu ~~~ >>>." }
   puzzle = hunt_to_the_end(letter, :roomy) else panic("there's paper for it")
