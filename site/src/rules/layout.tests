@@ -1,5 +1,7 @@
+import ./block
 import ./grid { Turn, picture }
-import ./sheet { small_sheet }
+import ./letter { Letter }
+import ./sheet { Paper, small_letter, small_sheet, write_out }
 
 // The small sheet, whose first postscript is about passage 1, and whose second is about the first.
 //
@@ -42,6 +44,20 @@ test "a postscript is settled only on the paper, in the clear and touching its p
 
 test "a corner isn't a touch, and nor is the wrong sentence" {
   expect judged(at(1, 3, 6, :downward))[0] == :astray
+}
+
+test "every cell of a sentence can be touched, on both sides of a short form" {
+  written = Letter { ..small_letter(), greeting: "", body: "Come at 7 p.m. on Friday. Bring cake." }
+  paper = Paper { line_width: 16, top: 1, right: 3, bottom: 1, left: 0 }
+  sheet = write_out(written, paper) else panic("it suits")
+  bring = sheet.writing[6]
+  expect bring.word.text == "Bring" and bring.line == 1
+
+  // A postscript of one cell, just above the line.
+  for x in 0..16 {
+    expect standing(sheet, [[Cell { x, y: 0 }], []], 0)
+      == if x < bring.left / block.cell_size { :settled } else { :astray }
+  }
 }
 
 test "the stamp and the signature are in the way too" {

@@ -43,6 +43,29 @@ test "a typed letter reaches a friend as a puzzle that can be finished" {
   expect friend.count(css("nav .posted")) == 0
 }
 
+test "a sentence with a time of day in it is offered, colored and named whole" {
+  tab = open_tab("/#write")
+  tab.click("Start a blank letter")
+  tab.type("Letter", "Come at 7 p.m. on Friday. Bring cake.")
+  tab.type("PS", "Or eight.")
+  expect tab.texts(css("#afterthought-0 ~ select option"))
+    == ["Choose a passage", "Come at 7 p.m. on Friday.", "Bring cake."]
+  tab.type("What the PS is about", "Come at 7 p.m. on Friday.")
+  search(tab)
+
+  friend = open_tab("/#{tab.value("Link").cut('#').1 else ""}", browser: "friend")
+  expect friend.texts(css(".about")) == ["Beside “Come at 7 p.m. on Friday.”"]
+  expect friend.count(css(".slips > .ink-0")) == 1
+  colored = friend.bounding_box(css(".passage.ink-0"))
+  for i, word in "Come at 7 p.m. on Friday. Bring cake.".words().list() {
+    box = friend.bounding_box(css(".letter > :nth-child({i + 1})"))
+    (x, y) = (box.x + box.width / 2.0, box.y + box.height / 2.0)
+    is_colored =
+      colored.x < x < colored.x + colored.width and colored.y < y < colored.y + colored.height
+    expect (word, is_colored) == (word, i < 6)
+  }
+}
+
 test "any edit withdraws the offer" {
   set_time_limit(120s)
   tab = open_tab("/#write")
