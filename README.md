@@ -41,7 +41,25 @@ nothing is being dragged and every postscript is on the paper, clear of the lett
 the others, and sharing an edge with what it's about. Working out which cells the writing, the
 signature and the stamp take is only tested.
 
+**The passages hold every word of the letter, whole and in order, and a sentence is never cut at a
+short form that's followed on its line by a small letter or a digit.** Both are only tested, on
+letters drawn at random from short forms and words that look like them.
+
 Dragging, undo, hints, saving, links and all that the page shows are only tested.
+
+## Where a sentence ends
+
+- A **short form** is "etc.", or two or more single English letters that each have a full stop, such
+  as "p.m." or "U.S." Either may be in capitals or small letters. Brackets or quotation marks round
+  it don't matter, nor does a number joined to its front, as in "7p.m.", "7:30p.m." or "£40p.a."
+  A number there is anything that has no letters and ends in a digit.
+- A short form ends a sentence only if it ends its line, or if the next word begins with a capital,
+  after any opening bracket or quotation mark.
+- Any other word ends a sentence if it ends its line, or ends in a full stop, "!" or "?", whether or
+  not a capital follows. A title such as "Mr." or an initial such as "J." doesn't, and "…" does only
+  before a capital.
+
+The text can't always settle it, so this rule still cuts "7 p.m. Friday" and "no. 28" in two.
 
 ## Where the brief was silent
 
@@ -61,7 +79,8 @@ Dragging, undo, hints, saving, links and all that the page shows are only tested
 site/src/rules has the rules, with no vars or views. `block`, `piece`, `layout` and `puzzle` have
 the main claims, `solver` and `stationer` find layouts and paper, and `postbag` has Hattie's letters.
 site/src/views draws them. Changing a width in `alphabet` changes every shape, so Hattie's solutions
-would have to be found again, and old links might no longer open.
+would have to be found again, and old links might no longer open. A link names each passage by its
+number, so changing where a sentence ends can also stop one from opening, or change its puzzle.
 
 The page uses Stet's look, icons, dialog, shortcuts and extra/undo. It leaves these parts:
 

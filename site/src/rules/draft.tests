@@ -17,6 +17,19 @@ test "a postscript follows its sentence when others are added or it's reworded" 
   expect subjects(Draft { ..example, body }) == [:passage(2), :passage(4), :passage(3)]
 }
 
+test "a saved postscript about part of a sentence is about all of it" {
+  draft = Draft {
+    body: "Come at 7 p.m. on Friday. Bring cake.",
+    afterthoughts: [
+      Afterthought { id: 0, topic: :sentence(1, "Come at 7 p.m.") },
+      Afterthought { id: 1, topic: :sentence(2, "on Friday.") },
+      Afterthought { id: 2, topic: :sentence(3, "Bring cake.") },
+    ],
+  }
+
+  expect subjects(draft) == [:passage(1), :passage(1), :passage(2)]
+}
+
 test "a postscript whose sentence is deleted doesn't slide onto another" {
   draft = Draft {
     ..example,

@@ -67,11 +67,32 @@ const titles: List<Text> = ["Mr.", "Mrs.", "Ms.", "Dr.", "St.", "Prof.", "Rev."]
 
 // Whether a sentence ends between these two words.
 fn is_break(word: Str, next: Str) -> Bool {
+  if is_short_form(word) { return starts_with_capital(unenclosed(next)) }
+
   (bare, _) = unicode.split_suffix_where(word, c => c is '"' | '\'' | ')' | '”' | '’')
   is_initial = word.size == 2 and word[0] is 'A'..='Z' and word != "I." and word.ends_with(".")
   if is_initial or titles.has(word) { return false }
   if bare.ends_with("…") or bare.ends_with("...") { return starts_with_capital(next) }
   [".", "!", "?", "。", "！", "？"].any(mark => bare.ends_with(mark))
+}
+
+// Whether the word is "etc." or the like of "p.m." and "U.S.", perhaps dressed as in "(7:30p.m.)".
+fn is_short_form(word: Str) -> Bool {
+  (front, rest) = unicode.split_prefix_where(word, c => not unicode.is_letter(c))
+  if unenclosed(front).bytes.last() is some(last) and not last.is_digit() { return false }
+
+  form = unenclosed(rest).lower_ascii()
+  form == "etc." or (form.size >= 4 and form.bytes.chunks(2).all(it => it is ['a'..='z', '.']))
+}
+
+// The word without any brackets or quotation marks round it. Languages differ on which way round
+// those go, so either end may have any of them.
+fn unenclosed(word: Str) -> Str {
+  unicode.trim_where(word, c => {
+    c is '"' | '\'' | '<' | '>'
+      or unicode.category(c) is :open_punctuation | :close_punctuation | :initial_punctuation
+        | :final_punctuation
+  })
 }
 
 fn starts_with_capital(word: Str) -> Bool {
