@@ -41,9 +41,13 @@ nothing is being dragged and every postscript is on the paper, clear of the lett
 the others, and sharing an edge with what it's about. Working out which cells the writing, the
 signature and the stamp take is only tested.
 
-**The passages hold every word of the letter, whole and in order, and a sentence is never cut at a
-short form that's followed on its line by a small letter or a digit.** Both are only tested, on
-letters drawn at random from short forms and words that look like them.
+**The passages hold every word of the letter, whole and in order.** It's proved that cutting the body
+into sentences never loses, splits, repeats or moves a word. Finding its lines and words, and adding
+the greeting and the sign-off, are only tested.
+
+**A sentence is never cut at a short form that's followed on its line by a small letter or a digit.**
+That's only tested, like the rest of where the cuts fall, on letters drawn at random from short forms
+and words that look like them.
 
 Dragging, undo, hints, saving, links and all that the page shows are only tested.
 

@@ -49,18 +49,42 @@ pub fn Letter.postscript_words(self, index: Int) -> List<Word> {
 pub data Sentence { text: Text, starts_paragraph: Bool }
 
 pub fn sentences(body: Str) -> List<Sentence> {
+  // Wherever the cuts fall, the sentences hold every word of the body, whole and in order.
+  claim spaced(result.map(it => it.text)) == spaced_words(body.lines())
+
   var found = List<Sentence>()
-  for paragraph in body.lines() {
+  for line, paragraph in body.lines() {
+    invariant spaced(found.map(it => it.text)) == spaced_words(body.lines()[..line])
+
     words = unicode.words(paragraph)
     var start = 0
     for i, word in words {
+      invariant 0 <= start <= i and (i < words.size or start == i)
+      invariant spaced(found.map(it => it.text))
+        == spaced_words(body.lines()[..line]) + spaced(words[..start])
+
       if i + 1 < words.size and not is_break(word, words[i + 1]) { continue }
+      proof joining_keeps_words(words[start..i + 1])
+      prove words[..i + 1] == words[..start] + words[start..i + 1]
+      prove spaced(words[..i + 1]) == spaced(words[..start]) + spaced(words[start..i + 1])
       found.push(Sentence { text: words[start..i + 1].join(" "), starts_paragraph: start == 0 })
       start = i + 1
     }
   }
 
   found
+}
+
+// The parts in order, with a space after each.
+spec fn spaced(parts: [[u8]]) -> [u8] { parts.flat_map(part => part + " ") }
+
+spec fn spaced_words(lines: [Str]) -> [u8] { lines.flat_map(line => spaced(unicode.words(line))) }
+
+proof fn joining_keeps_words(words: [[u8]]) {
+  require words.size > 0
+  claim words.join(" ") + " " == spaced(words)
+
+  if words.size > 1 { joining_keeps_words(words[..words.size - 1]) }
 }
 
 const titles: List<Text> = ["Mr.", "Mrs.", "Ms.", "Dr.", "St.", "Prof.", "Rev."]
