@@ -20,14 +20,15 @@ pub fn small_sheet() -> Sheet {
   write_out(small_letter(), small_paper) else panic("the small letter suits its paper")
 }
 
-// Shows each passage by its number, and the stamp as $.
-fn map_of(sheet: Sheet) -> List<Text> {
+// Shows each passage by its number, each of `prints` by a letter, and the stamp as $.
+pub fn map_of(sheet: Sheet, prints: [List<Cell>] = []) -> List<Text> {
   List.filled_by(sheet.area.height, y => {
-    List.filled_by(sheet.area.width, x => mark_at(sheet, Cell { x, y })).join("")
+    List.filled_by(sheet.area.width, x => mark_at(sheet, prints, Cell { x, y })).join("")
   })
 }
 
-fn mark_at(sheet: Sheet, cell: Cell) -> Text {
+fn mark_at(sheet: Sheet, prints: [List<Cell>], cell: Cell) -> Text {
+  if prints.find_where(it => it.has(cell)) is some(index) { return "{Char("abcdefgh"[index])}" }
   if not sheet.taken.has(cell) { return "." }
   if sheet.passages.find_where(it => it.has(cell)) is some(number) { return "{number}" }
   if sheet.stamp.has(cell) { "$" } else { "?" }
