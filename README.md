@@ -27,7 +27,8 @@ its full width, and that no word pokes out of the piece's cells. Cutting typed t
 adding the label, measuring the words and drawing them are only tested.
 
 **The same width always gives the same shape.** It's proved that a width leaves just one place for
-each word, and that moving or turning a piece never stretches or mirrors it. The page draws its own
+each word, that a piece covers the cells that its words reach and no others, and that moving or
+turning it never stretches or mirrors it. The page draws its own
 handwriting and measures it in whole numbers, so no font or browser has a say in a shape.
 
 **A typed letter is offered as a puzzle only once a fitting layout has been found.** Playing and

@@ -33,6 +33,12 @@ spec fn follows(last: SetWord, next: SetWord, width: Int) -> Bool {
   }
 }
 
+// The first word is in the corner and each other follows, which leaves just one place for each.
+pub spec fn is_wrapped_at(block: Block, width: Int) -> Bool {
+  (block.words.is_empty() or (block.words[0].line == 0 and block.words[0].left == 0))
+    and every i in 1..block.words.size { follows(block.words[i - 1], block.words[i], width) }
+}
+
 // Every word is there, whole, at its full width and in its turn.
 pub spec fn keeps_words(block: Block, words: [Word]) -> Bool {
   block.words.size == words.size and every i in 0..words.size { block.words[i].word == words[i] }
@@ -41,10 +47,7 @@ pub spec fn keeps_words(block: Block, words: [Word]) -> Bool {
 // A word that's wider than `width` gets a line to itself and sticks out, since it can't be split.
 pub fn wrap(words: [Word], width: Int) -> Block {
   claim keeps_words(result, words)
-
-  // Between them, these leave just one place for each word.
-  claim if not words.is_empty() { result.words[0].line == 0 and result.words[0].left == 0 }
-  claim every i in 1..words.size { follows(result.words[i - 1], result.words[i], width) }
+  claim is_wrapped_at(result, width)
 
   // No word pokes out of the block's cells, where something else could be written over it.
   claim every set in result.words {
@@ -88,6 +91,7 @@ pub fn Block.area(self) -> Int { @lines.sum() }
 // The fewest cells that will hold each of these words.
 pub fn narrowest(words: [Word]) -> Int {
   claim every word in words { word.width <= result * cell_size }
+  claim words.is_empty() or any word in words { word.width > (result - 1) * cell_size }
 
   cells_for(words.map(word => word.width).max() else 0)
 }

@@ -22,6 +22,10 @@ pub fn Area.has(self, cell: Cell) -> Bool {
 }
 
 pub fn Area.cells(self) -> List<Cell> {
+  claim every cell: Cell {
+    result.has(cell) == (@x <= cell.x < @x + @width and @y <= cell.y < @y + @height)
+  }
+
   var cells = List<Cell>()
   for y in @y..@y + @height {
     for x in @x..@x + @width { cells.push(Cell { x, y }) }
