@@ -22,9 +22,10 @@ It's written in Stet, whose pages are experimental. It has only been tried in Ch
 ## The rules that it keeps
 
 **Every postscript keeps all its words in order, and a word is never split or shrunk.** It's proved
-that each postscript's words become a piece, that wrapping keeps each one whole, in its turn and at
-its full width, and that no word pokes out of the piece's cells. Cutting typed text into words,
-adding the label, measuring the words and drawing them are only tested.
+that a postscript's typed text reaches the letter unchanged, that it's cut at white space and nowhere
+else, that its label and then all its words become a piece, that wrapping keeps each one whole, in
+its turn and at its full width, and that no word pokes out of the piece's cells. Measuring the words
+and drawing them are only tested.
 
 **The same width always gives the same shape.** It's proved that a width leaves just one place for
 each word, that a piece covers the cells that its words reach and no others, and that moving or
@@ -43,7 +44,7 @@ the others, and sharing an edge with what it's about. Working out which cells th
 signature and the stamp take is only tested.
 
 **The passages hold every word of the letter, whole and in order.** It's proved that cutting the body
-into sentences never loses, splits, repeats or moves a word. Finding its lines and words, and adding
+into sentences never loses, splits, repeats or moves a word. Finding its lines, and adding
 the greeting and the sign-off, are only tested.
 
 **A sentence is never cut at a short form that's followed on its line by a small letter or a digit.**

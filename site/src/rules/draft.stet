@@ -104,7 +104,23 @@ fn plain_words(text: Str) -> List<Text> {
 // Something for the writer to put right.
 pub data Problem { message: Text }
 
+// Whether the letter says just what was typed, with each postscript about what was chosen for it.
+pub spec fn Draft.is_written_in(self, written: Letter) -> Bool {
+  has_same_postscripts = written.postscripts.size == @afterthoughts.size
+    and every i, postscript in written.postscripts {
+      postscript.text == @afterthoughts[i].text and @subject_of(i) == postscript.subject
+    }
+
+  has_same_postscripts
+    and written.greeting == @greeting
+    and written.body == @body
+    and written.closing == @closing
+    and written.name == @name
+}
+
 pub fn Draft.finished(self) -> Letter fails Problem {
+  claim if succeeds { @is_written_in(result) }
+
   bare = @without_postscripts()
   if sentences(@body).is_empty() { fail Problem { message: "Write the letter first." } }
   if @afterthoughts.is_empty() { fail Problem { message: "Add at least one postscript." } }

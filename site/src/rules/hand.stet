@@ -2,6 +2,7 @@
 import unicode
 import ./alphabet { Glyph }
 import ./block { Word }
+import ./spacing { words_in }
 
 // The gap between two words, in pen units. Each has half of it on either side.
 pub const space = 6
@@ -47,8 +48,18 @@ pub fn measure(text: Str) -> Word {
   Word { text, width: max(ink, 1) + space }
 }
 
+// Whether these are all the words of the text, each one whole and in its turn.
+pub spec fn are_words_of(found: [Word], text: [u8]) -> Bool {
+  found.map(word => utf8_chars(word.text)) == words_in(utf8_chars(text))
+}
+
 // Splits text at its spaces, and measures each word.
-pub fn words(text: Str) -> List<Word> { unicode.words(text).map(word => measure(word)) }
+pub fn words(text: Str) -> List<Word> {
+  claim are_words_of(result, text)
+  claim every word in result { word == measure(word.text) }
+
+  spacing.words(text).map(word => measure(word))
+}
 
 // The SVG path of a word, from the top left corner of its place on the line. It's none for a word
 // in a script that the pen doesn't know, which has to be set in type instead.

@@ -2,7 +2,8 @@
 import json { Json }
 import unicode
 import ./block { Word }
-import ./hand
+import ./hand { are_words_of }
+import ./spacing
 
 // The most that a sheet can hold and still be read on a small screen. Lengths are in characters.
 pub const most_postscripts = 8
@@ -43,6 +44,10 @@ pub fn label(index: Int) -> Text { labels[index] }
 
 // The words that go on the paper for a postscript: its label, and then all of its text.
 pub fn Letter.postscript_words(self, index: Int) -> List<Word> {
+  claim result.size > 0 and result[0].text == label(index)
+  claim are_words_of(result[1..], @postscripts[index].text)
+  claim every word in result { word == hand.measure(word.text) }
+
   [hand.measure(label(index))] + hand.words(@postscripts[index].text)
 }
 
@@ -56,7 +61,7 @@ pub fn sentences(body: Str) -> List<Sentence> {
   for line, paragraph in body.lines() {
     invariant spaced(found.map(it => it.text)) == spaced_words(body.lines()[..line])
 
-    words = unicode.words(paragraph)
+    words = spacing.words(paragraph)
     var start = 0
     for i, word in words {
       invariant 0 <= start <= i and (i < words.size or start == i)
@@ -78,7 +83,7 @@ pub fn sentences(body: Str) -> List<Sentence> {
 // The parts in order, with a space after each.
 spec fn spaced(parts: [[u8]]) -> [u8] { parts.flat_map(part => part + " ") }
 
-spec fn spaced_words(lines: [Str]) -> [u8] { lines.flat_map(line => spaced(unicode.words(line))) }
+spec fn spaced_words(lines: [Str]) -> [u8] { lines.flat_map(line => spaced(spacing.words(line))) }
 
 proof fn joining_keeps_words(words: [[u8]]) {
   require words.size > 0
@@ -126,9 +131,9 @@ fn starts_with_capital(word: Str) -> Bool {
 // The parts of a letter that a postscript can comment on: the greeting, each sentence of the body,
 // and the closing with the name. The first and the last may be blank.
 pub fn passages(greeting: Str, body: Str, closing: Str, name: Str) -> List<Text> {
-  var found: List<Text> = [unicode.words(greeting).join(" ")]
+  var found: List<Text> = [spacing.words(greeting).join(" ")]
   found.append(sentences(body).map(it => it.text))
-  found.push(unicode.words("{closing} {name}").join(" "))
+  found.push(spacing.words("{closing} {name}").join(" "))
   found
 }
 

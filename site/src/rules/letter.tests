@@ -209,3 +209,5 @@ test "a postscript's words are its label and then its text" {
   words = about([:passage(1), :passage(1)]).postscript_words(1)
   expect words.map(it => it.text) == ["PPS", "Or", "not."]
 }
+
+expect List.filled_by(most_postscripts, label).join(" ") == "PS PPS PPPS P⁴S P⁵S P⁶S P⁷S P⁸S"
