@@ -40,12 +40,14 @@ That an edit withdraws the link is only tested too.
 
 **A letter is finished just when everything fits.** It's proved that a game is won exactly when
 nothing is being dragged and every postscript is on the paper, clear of the letter's cells and of
-the others, and sharing an edge with what it's about. Working out which cells the writing, the
-signature and the stamp take is only tested.
+the others, and sharing an edge with what it's about. It's also proved that the letter's cells are
+just those that its words, its signature and its stamp lie in, that each passage has just the cells
+of its own words (and the last the signature's), and that the passages are on the paper, in reading
+order and clear of the stamp. That a letter which suits its paper is accepted is only tested.
 
 **The passages hold every word of the letter, whole and in order.** It's proved that cutting the body
-into sentences never loses, splits, repeats or moves a word. Finding its lines, and adding
-the greeting and the sign-off, are only tested.
+into sentences never loses, splits, repeats or moves a word, and that the greeting, each sentence and
+the closing are written on the sheet word for word. Finding the body's lines is only tested.
 
 **A sentence is never cut at a short form that's followed on its line by a small letter or a digit.**
 That's only tested, like the rest of where the cuts fall, on letters drawn at random from short forms

@@ -50,7 +50,7 @@ test "every cell of a sentence can be touched, on both sides of a short form" {
   written = Letter { ..small_letter(), greeting: "", body: "Come at 7 p.m. on Friday. Bring cake." }
   paper = Paper { line_width: 16, top: 1, right: 3, bottom: 1, left: 0 }
   sheet = write_out(written, paper) else panic("it suits")
-  bring = sheet.writing[6]
+  bring = sheet.words()[6]
   expect bring.word.text == "Bring" and bring.line == 1
 
   // A postscript of one cell, just above the line.

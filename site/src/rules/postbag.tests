@@ -8,7 +8,7 @@ test "every episode's solution fits" {
 
 test "the pen can write every word of every episode" {
   sheet = episodes[each(0..episodes.size)].puzzle().sheet
-  expect sheet.writing.all(set => hand.strokes(set.word.text) is not none)
+  expect sheet.words().all(set => hand.strokes(set.word.text) is not none)
   expect sheet.pieces.all(piece => piece.words.all(word => hand.strokes(word.text) is not none))
 }
 

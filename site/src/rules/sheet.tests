@@ -1,3 +1,4 @@
+import ./block { cells_for }
 import ./letter { Postscript }
 
 // A small letter for other tests to share. Its sheet is drawn in the first test below.
@@ -77,10 +78,10 @@ test "every word is on the sheet, in cells that are taken just once" (
   paper = Paper { line_width: width, top: 3, right: margin, bottom: margin, left: margin }
   sheet = write_out(written, paper) else return
 
-  expect sheet.writing.map(it => it.word) == hand.words("Dear Al, {written.body} Love,")
+  expect sheet.words().map(it => it.word) == hand.words("Dear Al, {written.body} Love,")
   expect Set.of(sheet.taken).size == sheet.taken.size
   expect sheet.taken.all(cell => sheet.area.has(cell))
-  for set in sheet.writing {
+  for set in sheet.words() {
     for x in set.left / cell_size..cells_for(set.right()) {
       expect sheet.taken.has(Cell { x, y: set.line })
     }

@@ -4,7 +4,8 @@ import ../rules/block { cell_size }
 import ../rules/figures
 import ../rules/grid { Area, Cell }
 import ../rules/letter { Subject }
-import ../rules/sheet { Sheet, signature_percent }
+import ../rules/pen { signature_percent }
+import ../rules/sheet { Sheet }
 import ./ink { Line, Written }
 
 // The passage that's `pointed_at` is marked more strongly than the others.
@@ -25,7 +26,7 @@ pub view Stationery(sheet: Sheet, name: Str, picture: Drawing, pointed_at: Subje
     </g>
   }
   <g class="letter">
-    for i, set in sheet.writing key i {
+    for i, set in sheet.words() key i {
       <g transform="translate({set.left} {set.line * cell_size})"><Written word={set.word}/></g>
     }
     <Signature name={name} area={sheet.signature}/>
