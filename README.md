@@ -36,7 +36,11 @@ handwriting and measures it in whole numbers, so no font or browser has a say in
 sharing both need a `Puzzle`, and it's proved that every `Puzzle` holds a layout that fits its
 letter. That rule is checked on every call that makes one, whether the layout comes from the search
 or from a link. The search itself is only tested, and it can give up on a letter that has a layout.
-That an edit withdraws the link is only tested too.
+
+**An edit withdraws the link.** It's proved that a search answers only for the draft and the squeeze
+that it began with, that the puzzle it offers says just what that draft does, and that its link opens
+as the same puzzle. That the page asks about the draft that's in the form is only tested, after every
+event of every page test.
 
 **A letter is finished just when everything fits.** It's proved that a game is won exactly when
 nothing is being dragged and every postscript is on the paper, clear of the letter's cells and of

@@ -23,3 +23,6 @@ pub fn unseal(fragment: Str) -> Puzzle? {
   envelope = try json.try_decode<Envelope>(try bytes.utf8())
   Puzzle.of(envelope.letter, envelope.paper, envelope.solution)
 }
+
+// A friend gets the very puzzle that was sealed.
+pub proof fn opens_as_sealed(puzzle: Puzzle) { claim unseal(seal(puzzle)) == puzzle }

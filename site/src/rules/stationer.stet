@@ -25,7 +25,7 @@ type Side = top | right | bottom | left
 
 // The hunt goes one search at a time, so that the page can stay awake between them.
 pub type Hunt {
-  letter: Letter,
+  pub readonly letter: Letter,
   squeeze: Squeeze,
   rng: Rng,
   untried: List<Paper>,
@@ -35,6 +35,9 @@ pub type Hunt {
   // What came of each sheet that has been trimmed.
   finished: List<Puzzle> = [],
 }
+  // Only the paper and the layout ever change, and never a word of the letter.
+  claim every puzzle in @trail { puzzle.letter == @letter }
+  claim every puzzle in @finished { puzzle.letter == @letter }
 
 pub fn Hunt.new(letter: Letter, squeeze: Squeeze, seed: Int) -> Hunt {
   var rng = random.new(seed), untried = wide_papers(letter)
@@ -64,6 +67,8 @@ pub fn Hunt.step(edit self) {
 
 // Tries taking a cell off one of the widest margins.
 fn Hunt.trim(edit self, latest: Puzzle) {
+  proved require latest.letter == @letter
+
   paper = latest.paper
   @sides.retain(side => margin(paper, side) > 0)
   @rng.shuffle(edit @sides)
@@ -81,6 +86,8 @@ fn Hunt.trim(edit self, latest: Puzzle) {
 
 // While the margins are wide, the same layout usually survives a trim, and that saves a search.
 fn after_trim(puzzle: Puzzle, side: Side) -> Puzzle? {
+  claim if result is some(it) { it.letter == puzzle.letter }
+
   paper = trimmed(puzzle.paper, side)
   by = Cell { x: paper.left - puzzle.paper.left, y: paper.top - puzzle.paper.top }
   same_layout = puzzle.solution.map(place => place.map(placement => moves.shifted(placement, by)))

@@ -71,14 +71,32 @@ test "any edit withdraws the offer" {
   tab = open_tab("/#write")
   search(tab)
   expect tab.is_visible("Copy link")
-  match each(0..4) {
+  match each(0..10) {
     0 => tab.type("PS", "Something much longer than it was before.")
     1 => tab.type("What the PS is about", "Dear Sam,")
     2 => tab.click("Remove the PPS")
+    3 => tab.click("Add a postscript")
+    4 => tab.type("Greeting", "Dear Pam,")
+    5 => tab.paste("Letter", " Sorry.")
+    6 => tab.type("Closing", "Your fiend,")
+    7 => tab.type("Your name", "Alec")
+    8 => tab.click("Start a blank letter")
     else => tab.click("Fiendish")
   }
 
   expect not tab.is_visible("Copy link") and not tab.is_visible("Try it yourself")
+}
+
+test "an edit in another tab withdraws the offer, and the next link has that edit" {
+  (tab, other) = (open_tab("/#write"), open_tab("/#write"))
+  search(tab)
+  expect tab.is_visible("Copy link")
+  other.type("PS", "The bell still works.")
+  expect not tab.is_visible("Copy link")
+
+  search(tab)
+  friend = open_tab("/#{tab.value("Link").cut('#').1 else ""}", browser: "friend")
+  expect friend.name_of(css("#slip-0")) == "PS The bell still works."
 }
 
 test "typing during a search stops it, and nothing is offered for the old letter" {
