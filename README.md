@@ -27,6 +27,11 @@ else, that its label and then all its words become a piece, that wrapping keeps 
 its turn and at its full width, and that no word pokes out of the piece's cells. Measuring the words
 and drawing them are only tested.
 
+A word that's set in type is drawn at its natural width. That this fits its room is only tested, in
+Chromium with the fonts that it has, for Latin, Greek and Cyrillic letters, emoji and a few words in
+other scripts. A character that the device's typewriter font lacks comes from another font, so a word
+in a broad script, such as Tamil, may run into its neighbors.
+
 **The same width always gives the same shape.** It's proved that a width leaves just one place for
 each word, that a piece covers the cells that its words reach and no others, and that moving or
 turning it never stretches or mirrors it. The page draws its own
@@ -82,8 +87,8 @@ The text can't always settle it, so this rule still cuts "7 p.m. Friday" and "no
 - Its label, from PS to P⁸S, is its first word and takes up room.
 - A typed letter can have 500 characters in 12 paragraphs, and 8 postscripts of 120 characters. A
   word can be about 30 letters long. The largest took 9 seconds to fit at its most cramped.
-- The pen knows the English alphabet and the common accents. Any other word is set in type, at a
-  fixed width for each character. Lines run from left to right, so a phrase in Hebrew or Arabic is
+- The pen knows the English alphabet and the common accents. Any other word is set in a
+  typewriter's type, with a fixed room for each character. Lines run from left to right, so a phrase in Hebrew or Arabic is
   refused, and Chinese or Japanese needs spaces to wrap at.
 
 ## The code

@@ -153,7 +153,8 @@ fn Draft.without_postscripts(self) -> Letter fails Problem {
   Letter { greeting: @greeting, body: @body, closing: @closing, name: @name, postscripts: [] }
 }
 
-const proof_paper = Paper { line_width: 16, top: 2, right: 2, bottom: 2, left: 2 }
+// The right margin is as wide as the stamp, so that no line can run into it.
+const proof_paper = Paper { line_width: 16, top: 2, right: 3, bottom: 2, left: 2 }
 
 // The letter on plain paper, to look at while it's typed. Its pieces only serve to mark passages.
 pub fn Draft.proof_sheet(self) -> Sheet fails Problem {

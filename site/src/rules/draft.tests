@@ -85,6 +85,13 @@ test "words that would be read in the wrong order are refused" {
     .starts_with("The greeting would come out backward.")
 }
 
+test "a first line that runs right across is previewed, clear of the stamp" {
+  body = "Thank you so much for lending me your bicycle on Sunday. It goes very well downhill."
+  expect Draft { body }.proof_sheet().words().size == 16
+  expect Draft { greeting: "m m m m m m m m m m m m m m m m m m m m" }.proof_sheet().words().size
+    == 20
+}
+
 test "any draft is either a letter with all its subjects, or has a problem" (draft: Draft) {
   finished = draft.finished() catch _ { return }
   expect finished.has_every_subject()

@@ -10,7 +10,8 @@ pub const space = 6
 // How far the baseline is below the top of its cell.
 pub const baseline = 16.6
 
-// The room that a column of text gets in a word that the pen can't write.
+// The room that a column of text gets in a word that the pen can't write. The type in ink.css
+// is chosen to fit it.
 const typeset_column = 10
 
 const slant = 0.16

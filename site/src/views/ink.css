@@ -6,9 +6,12 @@
   stroke-linejoin: round;
 }
 
+/* hand.stet allows 10 units for each character. A typewriter's are all 9 wide at this size, which
+   is also the largest at which stacked accents stay within their line. */
 .typeset {
   fill: currentColor;
-  font: italic 16px Georgia, serif;
+  font: 15px Menlo, Consolas, "DejaVu Sans Mono", "Courier New", monospace;
+  text-anchor: middle;
 }
 
 .scrawl {

@@ -9,13 +9,8 @@ pub view Written(word: Word) {
   if @strokes is some(path) {
     <path class="pen" d={path} data-word={word.text}/>
   } else {
-    <text
-      class="typeset"
-      x={hand.space / 2}
-      y={hand.baseline}
-      textLength={word.width - hand.space}
-      data-word={word.text}
-    >
+    // It's centered at its natural width, since forcing a width could press its letters together.
+    <text class="typeset" x={F64(word.width) / 2.0} y={hand.baseline} data-word={word.text}>
       {word.text}
     </text>
   }
