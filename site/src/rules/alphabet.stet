@@ -22,7 +22,7 @@ table drawing(character: Char) -> (Int, Str)? {
   'g'                => (9, "M 6.6,8 C 3.6,10.5 0.4,7 0.4,3.4 C 0.4,-0.6 4.2,-0.2 6.5,5 M 6.8,9 L 6.5,-1.5 C 6.3,-7.5 0.6,-6.6 1.2,-4 C 1.8,-1.8 6.5,-1 9.2,2")
   'h'                => (9, "M 1.8,16 Q 1.1,8 1.1,0 M 1.2,4 C 3,9.5 6.8,10.4 6.7,6.5 C 6.5,3 6,0 7.7,0.2 Q 8.6,0.4 9.4,2.2")
   'i'                => (5, "M 1.8,9 C 1.3,5 0.8,0 2.8,0.2 Q 4.2,0.4 5.3,2.2 M 1.9,12.7 L 2.3,13.2")
-  'j'                => (5, "M 2.6,9 L 2.4,-1.5 C 2.2,-7 -1.6,-6.5 -2,-4 M 2.6,12.7 L 3,13.2")
+  'j'                => (5, "M 2.6,9 L 2.4,-1.5 C 2.2,-7 -1,-6.5 -1.4,-4 M 2.6,12.7 L 3,13.2")
   'k'                => (8, "M 1.8,16 Q 1.1,8 1.1,0 M 6.4,9.2 Q 4,5.6 1.3,4.2 M 3,5.2 C 4.4,2 5.6,-1.6 8.2,1.4")
   'l'                => (5, "M 2.1,16 C 1.4,8 0.6,0 2.8,0.2 Q 4.2,0.4 5.3,2.2")
   'm'                => (14, "M 1.2,9 L 1.1,0 M 1.2,4.5 C 2.8,9.6 6.4,10.4 6.3,6.5 L 6.2,0.4 M 6.3,4.5 C 8,9.6 11.6,10.4 11.5,6.5 C 11.3,3 10.9,0 12.6,0.2 Q 13.6,0.4 14.4,2.2")

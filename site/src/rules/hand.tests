@@ -42,7 +42,7 @@ test "every glyph is a path that stays near its own room" {
 
 // A link has a letter's words but not their widths, so every link that's been sent relies on the
 // widths in the tests below. If one of them fails, put the width back.
-const sent_widths: List<(Int, Text)> = [
+pub const sent_widths: List<(Int, Text)> = [
   (3, `.,'’‘`),
   (4, `:;`),
   (5, `ijl!()`),
