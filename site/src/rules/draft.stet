@@ -176,9 +176,11 @@ fn check_text(name: Str, text: Str, longest: Int) fails Problem {
     fail Problem { message: "{name} is {excess.with_noun("character", "characters")} too long." }
   }
 
+  // A number or a dash runs the same way as the words on either side of it.
   words = hand.words(text)
-  for i in 1..words.size {
-    if is_right_to_left(words[i - 1].text) and is_right_to_left(words[i].text) {
+  directed = words.filter(word => is_right_to_left(word.text) or has_a_letter(word.text))
+  for i in 1..directed.size {
+    if is_right_to_left(directed[i - 1].text) and is_right_to_left(directed[i].text) {
       fail Problem {
         message: "{name} would come out backward. This pen only writes from left to right.",
       }
@@ -190,6 +192,10 @@ fn check_text(name: Str, text: Str, longest: Int) fails Problem {
       message: "“{word.text}” is too long to fit, and a word is never split or shrunk.",
     }
   }
+}
+
+fn has_a_letter(word: Str) -> Bool {
+  not unicode.split_prefix_where(word, c => not unicode.is_letter(c)).1.is_empty()
 }
 
 fn is_right_to_left(word: Str) -> Bool {

@@ -85,6 +85,12 @@ test "words that would be read in the wrong order are refused" {
     .starts_with("The greeting would come out backward.")
 }
 
+test "a number or a dash between them doesn't put such words in order" {
+  expect problem(Draft { ..example, greeting: each("שלום - לך", "יש 2 עזים", "مرحبا ، صديقي") })
+    .starts_with("The greeting would come out backward.")
+  expect problem(Draft { ..example, greeting: "שלום 2 and سلام" }) == "none"
+}
+
 test "a first line that runs right across is previewed, clear of the stamp" {
   body = "Thank you so much for lending me your bicycle on Sunday. It goes very well downhill."
   expect Draft { body }.proof_sheet().words().size == 16
