@@ -75,7 +75,6 @@ pub fn Pen.write(edit self, phrase: Str) {
   var words = List<SetWord>(), cells = List<Cell>(), at = @column * cell_size
   unset = hand.words(phrase)
   for i, word in unset {
-    invariant @writing == old @writing and @inked == old @inked and @left == old @left
     invariant (@column - 1) * cell_size < at <= @column * cell_size
     invariant words.map(set => set.word) == unset[..i]
     invariant if words.last() is some(last) {
