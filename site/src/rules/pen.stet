@@ -15,7 +15,8 @@ pub spec fn is_inked(words: [SetWord], cell: Cell) -> Bool {
   }
 }
 
-// Whether these are the phrase's words, each straight after the last or else on the next line.
+// Whether these are the phrase's words at their full widths, each straight after the last or else
+// on the next line.
 pub spec fn spells_out(words: [SetWord], phrase: [u8]) -> Bool {
   is_in_order = every i in 1..words.size {
     (last, next) = (words[i - 1], words[i])
@@ -23,7 +24,8 @@ pub spec fn spells_out(words: [SetWord], phrase: [u8]) -> Bool {
       or (next.line == last.line and next.left == last.left + last.word.width)
   }
 
-  is_in_order and are_words_of(words.map(set => set.word), phrase)
+  is_full_size = every set in words { set.word == hand.measure(set.word.text) }
+  is_in_order and is_full_size and are_words_of(words.map(set => set.word), phrase)
 }
 
 // Whether a reader gets to this cell before the one at column x of row y.
