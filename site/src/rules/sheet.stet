@@ -147,6 +147,20 @@ pub fn write_out(letter: Letter, paper: Paper) -> Sheet? {
 
   stamp = Area { x: area.width - stamp_side, y: 0, width: stamp_side, height: stamp_side }
   inked = all_cells(passages)
+
+  // The proof of which cells are taken is slow without these steps.
+  prove every n in 0..passages.size {
+    every cell: Cell {
+      passages[n].has(cell)
+        == (is_inked(pen.writing[n], cell) or (n == passages.size - 1 and signature.has(cell)))
+    }
+  }
+
+  prove every cell in signature.cells() { inked.has(cell) }
+  prove every cell: Cell {
+    inked.has(cell) == (signature.has(cell) or any words in pen.writing { is_inked(words, cell) })
+  }
+
   if inked.any(cell => cell.x >= right or stamp.has(cell)) { return none }
 
   taken = inked + stamp.cells()
